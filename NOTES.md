@@ -1,0 +1,21 @@
+# Notes
+
+## Open questions about the spec
+- **How does the scanner say where a spot is?** The brief doesn't say. Here it numbers its stops
+  along the probe's path, and a number that never comes is a skipped spot.
+- **Can a scan start at the bottom, or sweep up and down?** Here it starts at a top corner and
+  sweeps sideways, so each row can be returned as soon as the probe leaves it.
+- **What is the noise limit?** Here it's three standard errors of the element's fitted counts.
+- **When do the references explain a spot poorly?** Here, when some run of channels is off by more
+  than five standard deviations plus 5%. The lab should try both thresholds on real scans.
+- **What is a strength measured in?** Here, counts per second. A concentration would need a
+  calibration that the brief doesn't give.
+
+## Rules that must always hold
+1. No element's strength is ever negative.
+2. A signal below the noise limit is reported as undetected.
+3. Each spot lands in exactly its own grid cell, whichever way the probe was moving.
+4. Skipped spots stay blank.
+5. Every row comes back once, in wall order: top to bottom, and left to right.
+6. Neither the background, an overlapping element nor a longer stay passes for more pigment.
+7. A spot that the references explain poorly is marked.
