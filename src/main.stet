@@ -1,0 +1,32 @@
+// element-maps --listen HOST:PORT
+//
+// Turns a fresco scanner's spectra into rows of element strengths. README.md has the protocol.
+
+import cli
+import cores
+import net
+import tasks
+import server/listener
+import ./talk
+
+data Options is cli.Cli {
+  listen: net.Address,  // where scanners connect
+}
+
+// The exit code is 2 for a bad option, and 1 for any other failure.
+fn main() {
+  Options { listen: address } = cli.read<Options>("element-maps")
+
+  // Connections share nothing, so every core can serve its own.
+  cores.each(cores.count(), _ => {
+    has_listened = listener.serve(
+      address.host,
+      address.port,
+      talk.options,
+      port => Console.line("listening on {address.line_with_port(port)}"),
+      connection => talk.handle_connection(edit connection),
+      talk.send_goodbye,
+    )
+    if not has_listened { tasks.quit(1) }
+  })
+}

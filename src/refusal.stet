@@ -1,0 +1,24 @@
+// The reasons that the server refuses a line, and how it words them.
+import ./spectrum { max_channels, min_channels }
+
+pub type Refusal =
+  | bad_command
+  | bad_name
+  | bad_spectrum
+  | duplicate_name
+  | empty_reference
+  | too_many_references(limit: Int)
+  | wrong_channels(expected: Int)
+
+// A code for programs, followed by an explanation for people.
+pub fn Refusal.message(self) -> Text {
+  match self {
+    :bad_command => "bad_command: that isn't a command"
+    :bad_name => "bad_name: a name is one short word of printable UTF-8"
+    :bad_spectrum => "bad_spectrum: expected {min_channels} to {max_channels} whole 32-bit counts"
+    :duplicate_name => "duplicate_name: there is already a reference with that name"
+    :empty_reference => "empty_reference: every count is zero"
+    :too_many_references(limit) => "too_many_references: the limit is {limit}"
+    :wrong_channels(expected) => "wrong_channels: the references have {expected} channels"
+  }
+}
