@@ -47,3 +47,10 @@ pub fn Cholesky.inverse_diagonal(self) -> List<F64> {
     math.dot(half, half)
   })
 }
+
+// Raises the diagonal by one part in ten billion. A matrix of dot products then stays positive
+// definite despite rounding, even if its vectors are nearly dependent.
+pub fn stabilize(take matrix: Matrix) -> Matrix {
+  for i, edit row in matrix { row[i] *= 1.0 + 1e-10 }
+  matrix
+}
