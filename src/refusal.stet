@@ -7,6 +7,7 @@ pub type Refusal =
   | bad_spectrum
   | duplicate_name
   | empty_reference
+  | no_references
   | out_of_order(passed: Int)
   | outside_grid(last: Int)
   | too_many_references(limit: Int)
@@ -20,6 +21,7 @@ pub fn Refusal.message(self) -> Text {
     :bad_spectrum => "bad_spectrum: expected {min_channels} to {max_channels} whole 32-bit counts"
     :duplicate_name => "duplicate_name: there is already a reference with that name"
     :empty_reference => "empty_reference: every count is zero"
+    :no_references => "no_references: send a reference before the scan"
     :out_of_order(passed) => "out_of_order: the probe has passed spot {passed}"
     :outside_grid(last) => "outside_grid: the spots are numbered 0 to {last}"
     :too_many_references(limit) => "too_many_references: the limit is {limit}"

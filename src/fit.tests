@@ -1,0 +1,72 @@
+import random
+import ./detector { Element, means, noiseless, noisy, references_for }
+import ./references { Reference }
+
+const blend: List<(Element, F64)> = [(:iron, 30_000.0), (:arsenic, 5000.0), (:lead, 200_000.0)]
+const blend_counts = [30_000.0, 0.0, 0.0, 5000.0, 200_000.0]
+
+fn fitter() -> Fitter { Fitter(references_for(Element.all)) }
+
+test "overlapping elements are separated exactly" {
+  exact = means(blend)
+  fit = fitter().fit_with_variances(exact, exact)
+  for i, estimate in fit.estimates { expect (estimate.counts - blend_counts[i]).abs() < 0.01 }
+}
+
+// Rounding to whole counts adds a little noise.
+test "the background doesn't change the estimates" {
+  fit = fitter().fit(noiseless(means(blend, background: each(0.0, 100.0, 1e6))))
+  for i, Estimate { counts, error } in fit.estimates {
+    expect (counts - blend_counts[i]).abs() < error / 5.0
+  }
+}
+
+test "a reference's brightness doesn't matter" {
+  var dim = References()
+  dim.add(Reference { name: "lead", spectrum: noiseless(means([(:lead, 1e6)])) })
+  references = each(dim, references_for([:lead]))
+  fit = Fitter(references).fit(noiseless(means([(:lead, 50_000.0)], background: 100.0)))
+  expect (fit.estimates[0].counts - 50_000.0).abs() < 10.0
+}
+
+test "estimates scatter around the truth by their standard errors" {
+  set_time_limit(120s)
+  fitting = fitter()
+  spot = means(blend, background: each(5.0, 2000.0))
+  var rng = random.new(1)
+  fits = List.filled_by(300, _ => fitting.fit(noisy(edit rng, spot)))
+
+  for element in [Element.iron, :arsenic, :lead] {
+    i = Int(element)
+    misses = fits.map(fit => (fit.estimates[i].counts - blend_counts[i]) / fit.estimates[i].error)
+    expect (math.sum(misses) / 300.0).abs() < 0.2
+    expect 0.85 < (math.dot(misses, misses) / 300.0).sqrt() < 1.15
+  }
+}
+
+test "a large peak with no reference doesn't disturb the others" {
+  spot = means([(:iron, 30_000.0), (:copper, 500_000.0)], background: 200.0)
+  fit = Fitter(references_for([:iron])).fit(noiseless(spot))
+  expect (fit.estimates[0].counts - 30_000.0).abs() < fit.estimates[0].error
+}
+
+test "any counts give finite estimates that aren't negative" (
+  spectra: [[u32; 32]; 3],
+  spot: [u32; 32],
+) {
+  var references = References()
+  for i, spectrum in spectra {
+    references.add(Reference { name: "E{i}", spectrum: copy spectrum[..] }) catch :empty_reference {
+      return
+    }
+  }
+
+  fit = Fitter(references).fit(copy spot[..])
+  expect fit.expected.all(count => count.is_finite())
+  for Estimate { counts, error } in fit.estimates {
+    expect 0.0 <= counts < F64.infinity() and 0.0 < error < F64.infinity()
+  }
+}
+
+expect Fitter(References()) fails :no_references
+expect fitter().fit(List.filled(511, u32(1))) fails :wrong_channels(512)
