@@ -14,6 +14,10 @@ const refits = 2
 // A channel that misses by more standard deviations than this is trusted less.
 const outlier_deviations = 3.0
 
+// At least this share of each reference, by length, must be unlike any blend of the others and the
+// background. Otherwise its error would be so large that it was never detected.
+const min_distinct_share = 0.01
+
 // The counts that came from one element, and their standard error.
 pub data Estimate { counts: F64, error: F64 }
 
@@ -31,7 +35,20 @@ pub fn Fitter.new(references: References) -> Fitter {
     reference.spectrum.map(count => F64(count) / total)
   })
 
-  Fitter { channels, shapes, background: Background(channels) }
+  fitter = Fitter { channels, shapes, background: Background(channels) }
+  var indistinct = List<Text>()
+  for i, share in fitter.distinct_shares() {
+    if share < min_distinct_share { indistinct.push(references.all[i].name) }
+  }
+
+  if not indistinct.is_empty() { fail Refusal.indistinct_references(indistinct) }
+  fitter
+}
+
+fn Fitter.distinct_shares(self) -> List<F64> {
+  remover = @background.remover(List.filled(@channels, 1.0))
+  inverse = Cholesky(gram_matrix(@shapes.map(shape => remover.remove(shape)))).inverse_diagonal()
+  List.filled_by(@shapes.size, i => 1.0 / (inverse[i] * math.dot(@shapes[i], @shapes[i])).sqrt())
 }
 
 pub fn Fitter.fit(self, spectrum: Spectrum) -> Fit {

@@ -61,11 +61,29 @@ test "any counts give finite estimates that aren't negative" (
     }
   }
 
-  fit = Fitter(references).fit(copy spot[..])
+  fitting = Fitter(references) catch :indistinct_references(_) { return }
+  fit = fitting.fit(copy spot[..])
   expect fit.expected.all(count => count.is_finite())
   for Estimate { counts, error } in fit.estimates {
     expect 0.0 <= counts < F64.infinity() and 0.0 < error < F64.infinity()
   }
+}
+
+test "a reference that is a blend of others is refused along with them" {
+  var references = references_for([:iron, :copper, :lead])
+  references.add(Reference {
+    name: "mix",
+    spectrum: noiseless(means([(:iron, 1e6), (:lead, 2e6)])),
+  })
+
+  expect Fitter(references) fails :indistinct_references(["iron", "lead", "mix"])
+}
+
+test "a reference with no peak is refused" {
+  var references = references_for([:iron])
+  spectrum = each(List.filled(512, u32(7)), noiseless(means([], background: 1e6)))
+  references.add(Reference { name: "smooth", spectrum })
+  expect Fitter(references) fails :indistinct_references(["smooth"])
 }
 
 expect Fitter(References()) fails :no_references

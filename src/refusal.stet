@@ -7,6 +7,7 @@ pub type Refusal =
   | bad_spectrum
   | duplicate_name
   | empty_reference
+  | indistinct_references(names: List<Text>)
   | no_references
   | out_of_order(passed: Int)
   | outside_grid(last: Int)
@@ -21,6 +22,9 @@ pub fn Refusal.message(self) -> Text {
     :bad_spectrum => "bad_spectrum: expected {min_channels} to {max_channels} whole 32-bit counts"
     :duplicate_name => "duplicate_name: there is already a reference with that name"
     :empty_reference => "empty_reference: every count is zero"
+    :indistinct_references(names) => {
+      "indistinct_references: too like the other references or the background: {names.join(" ")}"
+    }
     :no_references => "no_references: send a reference before the scan"
     :out_of_order(passed) => "out_of_order: the probe has passed spot {passed}"
     :outside_grid(last) => "outside_grid: the spots are numbered 0 to {last}"
