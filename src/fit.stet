@@ -18,8 +18,10 @@ const outlier_deviations = 3.0
 // background. Otherwise its error would be so large that it was never detected.
 const min_distinct_share = 0.01
 
+type Amount = F64 where 0.0 <= it < F64.infinity()
+
 // The counts that came from one element, and their standard error.
-pub data Estimate { counts: F64, error: F64 }
+pub data Estimate { counts: Amount, error: Amount }
 
 // The estimates are in the references' order. `expected` is the fitted count in each channel.
 pub data Fit { estimates: List<Estimate>, expected: List<F64> }

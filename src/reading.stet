@@ -1,0 +1,28 @@
+// Decides what to report for one element at one spot.
+import ./fit { Estimate }
+
+// The noise limit, in standard errors. Noise alone passes it at about one spot in 700.
+const noise_limit = 3.0
+
+// The time that the probe spent at a spot, in seconds.
+pub type Dwell = F64 where 0.000001 <= it <= 3600.0
+
+pub type Reading = undetected | strength(counts_per_second: F64)
+
+pub fn Reading.new(estimate: Estimate, dwell: Dwell) -> Reading {
+  claim if estimate.counts < 3.0 * estimate.error { result is :undetected }
+  claim if estimate.counts > 3.0 * estimate.error { result is :strength(_) }
+  claim if result is :strength(rate) { rate >= 0.0 and identical(rate, estimate.counts / dwell) }
+
+  if estimate.counts > noise_limit * estimate.error {
+    :strength(estimate.counts / dwell)
+  } else {
+    :undetected
+  }
+}
+
+// A strength has at least four significant digits, so a faint one isn't rounded to zero.
+pub fn Reading.word(self) -> Text {
+  :strength(rate) = self else return "nd"
+  rate.to_fixed((3.0 - rate.log10().floor()).to_int_clamped(0, 12))
+}
