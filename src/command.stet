@@ -1,6 +1,9 @@
 // Parses the lines that a client sends. Every number's range is checked here.
+import ./grid { Extent, Grid, Side }
+import ./reading { Dwell }
 import ./references { Reference }
 import ./refusal { Refusal }
+import ./scan { Spot }
 import ./spectrum { Spectrum, max_channels }
 
 const max_name_size = 64
@@ -8,15 +11,21 @@ const max_name_size = 64
 // A count has up to ten digits and a space. The rest is room for the words before the counts.
 pub const max_line_size = 11 * max_channels + 256
 
-pub type Command = reference(Reference)
+pub type Command = reference(Reference) | scan(Grid) | spot(Spot) | end
 
 pub fn parse(line: [u8]) -> Command {
   words = line.words().list()
   match words {
     ["reference", name, ..] => :reference(parse_reference(name, words[2..]))
+    ["scan", ..] => :scan(parse_grid(words[1..]) else fail Refusal.bad_grid)
+    ["spot", ..] => :spot(parse_spot(words[1..]))
+    ["end"] => :end
     else => fail Refusal.bad_command
   }
 }
+
+// Whether a line is meant as a spot, even if it doesn't parse.
+pub fn is_spot(line: [u8]) -> Bool { line.words().first() is some("spot") }
 
 fn parse_reference(name_word: [u8], counts: [[u8]]) -> Reference {
   name = name_word.utf8() else fail Refusal.bad_name
@@ -26,6 +35,26 @@ fn parse_reference(name_word: [u8], counts: [[u8]]) -> Reference {
 
   Reference { name, spectrum: parse_spectrum(counts) else fail Refusal.bad_spectrum }
 }
+
+fn parse_grid(words: [[u8]]) -> Grid? {
+  [columns, rows, start] = words else return none
+  Grid {
+    columns: try Extent.of(try columns.to_int()),
+    rows: try Extent.of(try rows.to_int()),
+    start: try Side.from_name(try start.utf8()),
+  }
+}
+
+fn parse_spot(words: [[u8]]) -> Spot {
+  [number, dwell, ..] = words else fail Refusal.bad_spot
+  Spot {
+    number: number.to_int() else fail Refusal.bad_spot,
+    dwell: parse_dwell(dwell) else fail Refusal.bad_dwell,
+    spectrum: parse_spectrum(words[2..]) else fail Refusal.bad_spectrum,
+  }
+}
+
+fn parse_dwell(word: [u8]) -> Dwell? { Dwell.of(try word.to_float()) }
 
 fn parse_spectrum(words: [[u8]]) -> Spectrum? {
   var counts = List<u32>()

@@ -21,5 +21,26 @@ test "a count is a whole number that fits in 32 bits" {
   expect parse("reference Pb {count}{counts(15)}") fails :bad_spectrum
 }
 
+test "a scan has columns, rows and a starting side" {
+  expect parse("scan 1 10000 right") == :scan(Grid { columns: 1, rows: 10_000, start: :right })
+  grid = each("", "3 2", "0 2 left", "3 10001 left", "-3 2 left", "3 2 up", "3 2 left left")
+  expect parse("scan {grid}") fails :bad_grid
+}
+
+test "a spot has a number, a time and a spectrum" {
+  expected = Spot { number: 12, dwell: 0.25, spectrum: List.filled(16, u32(7)) }
+  expect parse("spot 12 {each("0.25", "2.5e-1")}{counts(16)}") == :spot(expected)
+  expect parse("spot {each("", "12", "1.5 1{counts(16)}")}") fails :bad_spot
+  expect parse("spot 12 1{counts(each(0, 15))}") fails :bad_spectrum
+}
+
+test "a time is from a microsecond to an hour" {
+  expect parse("spot 0 {each("0.000001", "3600")}{counts(16)}") is :spot(_)
+  dwell = each("0", "-1", "1e-7", "3601", "1e999", "inf", "nan", "NaN", "1s")
+  expect parse("spot 0 {dwell}{counts(16)}") fails :bad_dwell
+}
+
+expect parse("end") == :end
+expect parse("end now") fails :bad_command
 expect parse("") fails :bad_command
 expect parse("reference") fails :bad_command

@@ -3,6 +3,12 @@ import server/scenarios { checkpoint, send_sigterm, write_bytes }
 
 const lead = "reference Pb 0 0 0 1 2 1 0 0 0 0 0 0 0 0 0 0\n"
 
+// A one-second spot with 400 counts of lead for each coat, on a flat background.
+fn spot(number: Int, coats: Int) -> Text {
+  side = 10 + 100 * coats
+  "spot {number} 1 10 10 10 {side} {10 + 200 * coats} {side}{" 10".repeat(10)}\n"
+}
+
 fn with_server(scenario: fn()) {
   scenarios.run(main, settings: ["--listen", "127.0.0.1:8090"], scenario)
 }
@@ -34,6 +40,60 @@ test "a line that isn't a command closes the connection" with scenarios {
   with_server(() => {
     expect_last_words("a", "hello\n{lead}", "error 1 bad_command: that isn't a command\n")
     expect_last_words("b", "1 ".repeat(50_000), "bye too_long\n")
+  })
+}
+
+test "a row is sent as soon as the probe has passed it" with scenarios {
+  with_server(() => {
+    expect send("a", "{lead}scan 2 3 right\n{spot(0, 1)}") == "ok\nok\n"
+    expect send("a", spot(1, 2)) == "row 0 Pb 800.0 400.0\nfit 0 good good\n"
+    expect send("a", spot(2, 0)) == ""
+    expect send("a", spot(4, 3)) == "row 1 Pb nd -\nfit 1 good -\n"
+    expect send("a", "end\n") == "row 2 Pb - 1200\nfit 2 - good\ndone\n"
+
+    // The references last for the next scan.
+    expect send("a", "scan 1 1 left\n{spot(0, 1)}end\n") == "ok\nrow 0 Pb 400.0\nfit 0 good\ndone\n"
+  })
+}
+
+test "a bad spot is reported and stays blank, and the scan goes on" with scenarios {
+  with_server(() => {
+    spots = "{spot(1, 1)}{spot(1, 2)}{spot(0, 2)}{spot(4, 2)}spot 2 0 1\n{spot(3, 3)}"
+    expect send("a", "{lead}scan 4 1 left\n{spots}end\n").lines()[2..] == [
+      "error 4 out_of_order: the probe has passed spot 1",
+      "error 5 out_of_order: the probe has passed spot 1",
+      "error 6 outside_grid: the spots are numbered 0 to 3",
+      "error 7 bad_dwell: expected 0.000001 to 3600 seconds",
+      "row 0 Pb - 400.0 - 1200",
+      "fit 0 - good - good",
+      "done",
+    ]
+  })
+}
+
+test "a command at the wrong time closes the connection" with scenarios {
+  with_server(() => {
+    expect_last_words("a", each(spot(0, 1), "end\n"), "error 1 no_scan: no scan is open\n")
+    expect_last_words(
+      "b",
+      "scan 1 1 left\n",
+      "error 1 no_references: send a reference before the scan\n",
+    )
+    expect_last_words(
+      "c",
+      "{lead}scan 1 1 left\n{each(lead, "scan 2 2 left\n")}",
+      "ok\nok\nerror 3 scan_open: end this scan first\n",
+    )
+  })
+}
+
+test "a scan waits while the probe stays an hour at a spot" with scenarios {
+  with_server(() => {
+    expect send("a", "{lead}scan 1 1 left\n") == "ok\nok\n"
+    _ = tasks.sleep(61m)
+    expect send("a", spot(0, 1)) == "row 0 Pb 400.0\nfit 0 good\n"
+    _ = tasks.sleep(121m)
+    expect_last_words("a", "", "bye idle\n")
   })
 }
 

@@ -4,8 +4,11 @@ import ./fit { Estimate }
 // The noise limit, in standard errors. Noise alone passes it at about one spot in 700.
 const noise_limit = 3.0
 
+pub const min_dwell = 0.000001
+pub const max_dwell = 3600.0
+
 // The time that the probe spent at a spot, in seconds.
-pub type Dwell = F64 where 0.000001 <= it <= 3600.0
+pub type Dwell = F64 where min_dwell <= it <= max_dwell
 
 pub type Reading = undetected | strength(counts_per_second: F64)
 

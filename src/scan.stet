@@ -12,7 +12,7 @@ pub data Spot { number: Int, dwell: Dwell, spectrum: Spectrum }
 // The readings are in the references' order.
 type Cell { readings: List<Reading>, quality: Quality }
 
-pub type Scan { pub readonly names: List<Text>, fitter: Fitter, rows: RowBuilder<Cell> }
+pub type Scan { names: List<Text>, fitter: Fitter, rows: RowBuilder<Cell> }
 
 pub fn Scan.new(references: References, grid: Grid) -> Scan {
   Scan {

@@ -3,36 +3,39 @@ import net
 import tasks
 import server/listener
 import ./command
-import ./references { References }
-import ./refusal { Refusal }
+import ./session { Session }
 
-// This has room for the largest references.
+// This has room for the largest references, a fit of them and the widest row.
 const memory_per_connection = 32 << 20
 
 pub const options: listener.Options = listener.Options {
   shutdown_timeout: 4s,
+  idle_timeout: 2h,  // The probe may stay at one spot for an hour.
+  read_timeout: 60s,
+  request_read_timeout: 60s,
   files_per_connection: 0,
   memory_per_connection,
   limits: tasks.Limits { cpu: :per_slice(10s), memory: 2 * memory_per_connection },
 }
 
 pub fn handle_connection(edit connection: listener.Connection) {
-  var references = References(), line_number = 0
+  var session = Session()
   loop {
     connection.mark_idle()  // A shutdown doesn't wait for a connection that is between requests.
     line = connection.read_line(command.max_line_size)
-    line_number += 1
+    next = session.handle(line, reply => {
+      connection.send(reply)
+      let_others_run()
+    })
 
-    // Clients send without waiting for replies, so what follows a refused line can't be trusted.
-    {
-      :reference(reference) = command.parse(line)
-      references.add(reference)
-    } catch Refusal(refusal) {
-      return connection.send("error {line_number} {refusal.message()}\n")
-    }
-
-    connection.send("ok\n")
+    if next is :close { return }
+    let_others_run()
   }
+}
+
+// A client with a backlog of spots, or of rows, would otherwise keep the core to itself.
+fn let_others_run() {
+  if not tasks.yield_now() { fail listener.EndReason.aborted }
 }
 
 // The listener calls this whenever a connection ends, unless handle_connection returned normally.

@@ -1,0 +1,50 @@
+// The state of one conversation: which commands are allowed when, and what each one replies.
+import ./command { Command }
+import ./references { References }
+import ./refusal { Refusal }
+import ./scan { Scan }
+
+pub type Next = go_on | close
+
+pub type Session { references: References, scan: Scan? = none, line_number: Int = 0 }
+
+pub fn Session.new() -> Session { Session { references: References() } }
+
+pub fn Session.handle<E>(edit self, line: [u8], send: fn(Str) fails E) -> Next fails E {
+  @line_number += 1
+  @run(command.parse(line), send) catch Refusal(refusal) {
+    send("error {@line_number} {refusal.message()}\n")
+
+    // One bad spot only leaves a blank. But clients send without waiting for replies, so after any
+    // other refusal the spots that follow would be fitted or placed wrongly.
+    return if @scan is not none and command.is_spot(line) { :go_on } else { :close }
+  }
+
+  :go_on
+}
+
+fn Session.run<E>(edit self, take given: Command, send: fn(Str) fails E) fails E | Refusal {
+  match take given {
+    :reference(reference) => {
+      if @scan is not none { fail Refusal.scan_open }
+      @references.add(reference)
+      send("ok\n")
+    }
+    :scan(grid) => {
+      if @scan is not none { fail Refusal.scan_open }
+      @scan = Scan(@references, grid)
+      send("ok\n")
+    }
+    :spot(spot) => {
+      edit scan = @scan else fail Refusal.no_scan
+      scan.record(spot)
+      scan.send_rows(send)
+    }
+    :end => {
+      var scan = @scan.take() else fail Refusal.no_scan
+      scan.finish()
+      scan.send_rows(send)
+      send("done\n")
+    }
+  }
+}
