@@ -1,11 +1,15 @@
 // The background is the smooth curve that a spectrum's peaks stand on. It's modelled as a cubic
-// spline: a sum of overlapping humps, each far wider than a peak.
+// spline: a sum of overlapping humps, each several times wider than a peak.
 import math
 import ./cholesky { Cholesky }
 import ./vectors { multiply, subtract }
 
-const max_pieces = 32
-const min_piece_channels = 16
+// Wider pieces can't follow the steep edge that a filter gives the tube's background, and narrower
+// ones begin to follow the peaks.
+const peaks_per_piece = 3
+
+const min_piece_channels = 8
+const max_pieces = 128
 
 // A cubic B-spline, which is zero outside its channels.
 type Hump { start: Int, heights: List<F64> }
@@ -14,10 +18,10 @@ fn Hump.end(self) -> Int { @start + @heights.size }
 
 pub type Background { channels: Size, humps: List<Hump> }
 
-pub fn Background.new(channels: Size) -> Background {
-  require channels >= min_piece_channels
-
-  pieces = min(max_pieces, channels / min_piece_channels)
+// peak_width is in channels, at half of a typical peak's height.
+pub fn Background.new(channels: Size, peak_width: Size) -> Background {
+  piece_channels = max(peaks_per_piece * peak_width, min_piece_channels)
+  pieces = min(channels.ceil_div(piece_channels), max_pieces)
   humps = List.filled_by(pieces + 3, i => hump_at(i - 1, pieces, channels))
   Background { channels, humps }
 }

@@ -5,7 +5,7 @@ import ./cholesky { Cholesky, Matrix }
 import ./nonnegative
 import ./references { References }
 import ./refusal { Refusal }
-import ./spectrum { Spectrum }
+import ./spectrum { Spectrum, peak_width }
 import ./vectors { multiply, subtract }
 
 // How often a fit is redone with the noise that the last one predicts.
@@ -37,7 +37,9 @@ pub fn Fitter.new(references: References) -> Fitter {
     reference.spectrum.map(count => F64(count) / total)
   })
 
-  fitter = Fitter { channels, shapes, background: Background(channels) }
+  widths = references.all.map(reference => peak_width(reference.spectrum)).sorted()
+  background = Background(channels, peak_width: widths[(widths.size - 1) / 2])
+  fitter = Fitter { channels, shapes, background }
   var indistinct = List<Text>()
   for i, share in fitter.distinct_shares() {
     if share < min_distinct_share { indistinct.push(references.all[i].name) }

@@ -50,6 +50,25 @@ test "a large peak with no reference doesn't disturb the others" {
   expect (fit.estimates[0].counts - 30_000.0).abs() < fit.estimates[0].error
 }
 
+// A 50 kV tube behind a filter, which cuts its background off sharply below 5 keV.
+test "a steep background doesn't pass for an element" {
+  var references = References()
+  for Reference { name, spectrum } in references_for(Element.all).all {
+    references.add(Reference { name, spectrum: spectrum + List.filled(1536, u32(0)) })
+  }
+
+  tube = List.filled_by(2048, channel => {
+    energy = (F64(channel) + 0.5) * 0.03
+    200.0 * max(50.0 - energy, 0.0) / energy * (-(5.0 / energy).powi(3)).exp()
+  })
+
+  fit = Fitter(references).fit(noiseless(tube))
+  for Estimate { counts, error } in fit.estimates { expect counts < error / 5.0 }
+  for channel, mean in tube {
+    expect (fit.expected[channel] - mean).abs() < 1.0 + mean.sqrt()
+  }
+}
+
 test "any counts give finite estimates that aren't negative" (
   spectra: [[u32; 32]; 3],
   spot: [u32; 32],
