@@ -56,6 +56,29 @@ test "a row is sent as soon as the probe has passed it" with scenarios {
   })
 }
 
+test "scans that run at the same time each get their own map" with scenarios {
+  with_server(() => {
+    simulate(only: [], () => {
+      maps = tasks.map_index(3, client => {
+        lines = [lead, "scan 2 2 left\n", spot(0, client + 3), spot(2, client + 6), "end\n"]
+        lines.map(line => send("client {client}", line)).join("")
+      })
+
+      for client, map in maps {
+        expect map.lines() == [
+          "ok",
+          "ok",
+          "row 0 Pb {400 * (client + 3)} -",
+          "fit 0 good -",
+          "row 1 Pb - {400 * (client + 6)}",
+          "fit 1 - good",
+          "done",
+        ]
+      }
+    })
+  })
+}
+
 test "a bad spot is reported and stays blank, and the scan goes on" with scenarios {
   with_server(() => {
     spots = "{spot(1, 1)}{spot(1, 2)}{spot(0, 2)}{spot(4, 2)}spot 2 0 1\n{spot(3, 3)}"
