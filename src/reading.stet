@@ -27,5 +27,6 @@ pub fn Reading.new(estimate: Estimate, dwell: Dwell) -> Reading {
 // A strength has at least four significant digits, so a faint one isn't rounded to zero.
 pub fn Reading.word(self) -> Text {
   :strength(rate) = self else return "nd"
-  rate.to_fixed((3.0 - rate.log10().floor()).to_int_clamped(0, 12))
+  magnitude = (rate / 0.99995).log10().floor()  // 999.96 rounds up to the next power of ten.
+  rate.to_fixed((3.0 - magnitude).to_int_clamped(0, 12))
 }

@@ -7,6 +7,8 @@ expect Reading(Estimate { counts: 31.0, error: 10.0 }, 0.5) == :strength(62.0)
 
 expect Reading.undetected.word() == "nd"
 expect Reading.strength(1234567.8).word() == "1234568"
+expect Reading.strength(999.94).word() == "999.9"
+expect Reading.strength(999.96).word() == "1000"
 expect Reading.strength(12.3456).word() == "12.35"
 expect Reading.strength(3.0 / 3600.0).word() == "0.0008333"
 
