@@ -2,6 +2,7 @@
 import exec
 import net
 import settings
+import tasks
 import unix
 
 fn main() {
@@ -12,13 +13,68 @@ fn main() {
     else panic("the server didn't start")
   if Exec.stream(server, :output)?.next() is none { panic("the server didn't start") }
 
-  client = net.connect("127.0.0.1", port)
-  client.add("reference Pb{" 4294967295".repeat(8192)}\n".bytes)
-  if (client.next() else []).utf8_lossy() != "ok\n" { panic("the largest reference was refused") }
+  _ = tasks.map_index(8, client => scan_the_largest_spectra(port, element: 9 * client))
+  scan_the_largest_grid(port)
 
   // On Windows, :term is a kill.
   stopped = exec.stop(server, :term, 10s)
   if stopped is not :exited(0) and Process.system() is not :windows {
     panic("the server didn't stop cleanly")
   }
+}
+
+// There are 64 references of 8,192 channels, and the widest row. Its last spot has the longest
+// line: one element's peak reaches the largest count, on a background of ten digits.
+fn scan_the_largest_spectra(port: net.Port, element: Int) {
+  var request = "", expected = "ok\n".repeat(65)
+  blanks = " -".repeat(9999)
+  for i in 0..64 {
+    request.add("reference E{i}{one_peak(i, peak: 4_294_967_295, floor: 0)}\n")
+    expected.add("row 0 E{i}{blanks} {if i == element { "1000000" } else { "nd" }}\n")
+  }
+
+  request.add("scan 10000 1 left\n")
+  request.add("spot 9999 3000{one_peak(element, peak: 4_294_967_295, floor: 1_294_967_295)}\nend\n")
+  check(port, request, "{expected}fit 0{blanks} good\ndone\n")
+}
+
+fn one_peak(element: Int, peak: Int, floor: Int) -> Text {
+  before = 128 * element + 64
+  "{" {floor}".repeat(before)} {peak}{" {floor}".repeat(8191 - before)}"
+}
+
+// The first two rows are measured, and the strengths count up along the probe's path. The other
+// 9,998 rows are skipped.
+fn scan_the_largest_grid(port: net.Port) {
+  var request = "reference Pb 0 0 0 0 1{" 0".repeat(11)}\nscan 10000 10000 right\n"
+  for spot in 0..20_000 {
+    request.add("spot {spot} 1 0 0 0 0 {1000 + spot}{" 0".repeat(11)}\n")
+  }
+
+  leftward = List.filled_by(10_000, column => " {10_999 - column}").join("")
+  rightward = List.filled_by(10_000, column => " {11_000 + column}").join("")
+  good = " good".repeat(10_000)
+  blanks = " -".repeat(10_000)
+  var expected = "ok\nok\nrow 0 Pb{leftward}\nfit 0{good}\nrow 1 Pb{rightward}\nfit 1{good}\n"
+  for row in 2..10_000 { expected.add("row {row} Pb{blanks}\nfit {row}{blanks}\n") }
+  check(port, "{request}end\n", "{expected}done\n")
+}
+
+// Reads while it sends, as a client has to.
+fn check(port: net.Port, request: Str, expected: Str) {
+  client = net.connect("127.0.0.1", port)
+  _ = tasks.all(
+    () => client.add(request.bytes),
+    () => {
+      var at = 0
+      while at < expected.size {
+        part = client.next() else panic("the reply ended after {at} bytes")
+        if not expected.bytes[at..].starts_with(part) {
+          panic("the reply is wrong after byte {at}")
+        }
+
+        at += part.size
+      }
+    },
+  )
 }
