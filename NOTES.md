@@ -19,3 +19,15 @@
 5. Every row comes back once, in wall order: top to bottom, and left to right.
 6. Neither the background, an overlapping element nor a longer stay passes for more pigment.
 7. A spot that the references explain poorly is marked.
+
+## Other rules
+- A strength has four significant digits, or more if it's 10,000 or over. It has no exponent.
+- A spot that was refused may be sent again, until a later one is accepted. An accepted spot can't
+  be replaced.
+- Nothing is saved. If a connection ends before `end`, its unfinished row is lost.
+- A client may be silent for two hours between lines, but must finish a line within a minute, and
+  mustn't leave its replies unread for that long. A line may have 90,368 bytes.
+- A reference needs a new name and at least one count. At least 1% of its shape must be unlike the
+  background and the other references.
+- The background is a smooth curve with a piece for about every three peak widths, measured on the
+  references. A hump much wider than that is taken for background, and isn't marked poor.

@@ -1,3 +1,96 @@
 # Element maps from spectra
 
-A TCP server that turns a fresco scanner's spectra into rows of element strengths.
+A TCP server that turns a fresco scanner's X-ray spectra into maps of elements. It removes each
+spectrum's background, fits it as a blend of your reference spectra, and divides by the time spent
+at the spot. Each row of the map comes back, in wall order, as soon as the probe has passed it.
+
+## Try it
+```sh
+stet build
+tmp/main --listen 127.0.0.1:8090
+```
+In another bash, scan a wall of 3 by 2 spots for lead and arsenic, whose first peaks coincide:
+```bash
+exec 3<>/dev/tcp/127.0.0.1/8090
+cat >&3 <<END
+reference Pb  0  0  1   2   1  0  0  0  0  1   2   1  0   0  0  0
+reference As  0  0  2   4   2  0  0  0  0  0   0   0  0   0  0  0
+scan 3 2 left
+spot 0 1     20 20 120 220 120 20 20 20 20 120 220 120 20 20 20 20
+spot 1 2     40 40 240 440 240 40 40 40 40 240 440 240 40 40 40 40
+spot 2 1     20 20 320 620 320 20 20 20 20 120 220 120 20 20 20 20
+spot 3 1     20 20 220 420 220 20 20 20 20  20  20  20 20 20 20 20
+spot 4 1     20 20  20  20  20 20 20 20 20  20  20  20 20 900 20 20
+end
+END
+sed '/^done/q' <&3
+```
+```
+ok
+ok
+ok
+row 0 Pb 800.0 800.0 800.0
+row 0 As nd nd 800.0
+fit 0 good good good
+row 1 Pb - nd nd
+row 1 As - nd 800.0
+fit 1 - poor good
+done
+```
+Spot 1 has twice the counts of spot 0 in twice the time, so it's as strong. The probe turned after
+spot 2, so spot 3 is on the right. Spot 4 has a peak that no reference explains, and spot 5 was
+skipped.
+
+## Protocol
+Each command is a line of words. There's no sign-in or encryption, so listen only on the lab's own
+network. Keep reading replies while you send.
+
+| Command | Meaning | Reply |
+|-|-|-|
+| `reference NAME COUNTS…` | Adds an element's spectrum, for all later scans on this connection. Only its shape matters. | `ok` |
+| `scan COLUMNS ROWS SIDE` | Opens a scan that starts at the top `left` or `right` corner, and turns at the end of each row. | `ok` |
+| `spot NUMBER SECONDS COUNTS…` | Gives one spot's spectrum and live time. Spots are numbered from 0 along the probe's path, and must rise. Leave a number out to skip it. | Any rows that are now complete |
+| `end` | Closes the scan. Spots that haven't come are skipped. | The remaining rows, then `done` |
+
+A row is a line `row ROW NAME …` for each reference, and then a line `fit ROW …`. Rows count from 0
+at the top, and each line has a word for each cell, from left to right:
+
+| Word | Meaning |
+|-|-|
+| a number | The element's strength, in counts per second |
+| `nd` | Not detected: its counts are within three standard errors of zero |
+| `good`, `poor` | How well the references explain the spot. Don't trust a poor spot's strengths. |
+| `-` | The spot was skipped |
+
+A refused line gets `error LINE CODE: explanation`. A refused spot stays blank and its scan goes
+on, but any other error closes the connection. When the server hangs up for reasons of its own, it
+says `bye` and `full`, `idle`, `too_long` or `shutting_down`.
+
+There can be 64 references, with names of up to 64 bytes. All spectra on a connection have the same
+16 to 8,192 channels, and a count is a whole number below 2³². A grid has up to 10,000 columns and
+10,000 rows, and a spot lasts from a microsecond to an hour. A spot takes about 2 ms with 12
+references of 2,048 channels, and 25 ms at the largest size.
+
+## Getting good maps
+- Give every sharp peak a reference, including the tube's own scattered lines, and leave out
+  channels that hold electronic noise. Otherwise every spot is marked poor.
+- A very bright background with a sharp edge has the same effect, so leave out the channels at the
+  edge.
+- Use clean references. Any background in one counts toward that element's strength.
+- `scan` is refused if a reference can't be told from the background or a blend of the others.
+
+## What's checked
+**Proved:**
+- No strength is negative, and each is the fitted counts divided by the spot's time.
+- An element is undetected if its fitted counts are below three standard errors, and has a strength
+  if they're above.
+- Cells follow the probe's back-and-forth path from its corner, and no spot has two of them.
+- Each step of gathering rows is exact. A spot is accepted just when it's on the grid and ahead of
+  the last one. Rows are handed over in order, as soon as the probe has passed them. Each cell then
+  holds its own spot's result, or is blank if that spot never came.
+
+**Checked on every spot:** the fitted counts and their errors are finite and not negative.
+
+**Only tested:** the fit itself (removing the background, separating overlaps and the size of the
+errors), marking poor spots, parsing, printing, and the code that connects these parts. The tests
+use simulated spectra with counting noise. Nothing has been tried on a real scanner's data.
