@@ -20,8 +20,11 @@ const min_distinct_share = 0.01
 
 type Amount = F64 where 0.0 <= it < F64.infinity()
 
+// No channel is known to better than one count, so neither is an element, apart from rounding.
+type StandardError = F64 where 0.5 <= it < F64.infinity()
+
 // The counts that came from one element, and their standard error.
-pub data Estimate { counts: Amount, error: Amount }
+pub data Estimate { counts: Amount, error: StandardError }
 
 // The estimates are in the references' order. `expected` is the fitted count in each channel.
 pub data Fit { estimates: List<Estimate>, expected: List<F64> }

@@ -13,9 +13,11 @@ pub type Dwell = F64 where min_dwell <= it <= max_dwell
 pub type Reading = undetected | strength(counts_per_second: F64)
 
 pub fn Reading.new(estimate: Estimate, dwell: Dwell) -> Reading {
-  claim if estimate.counts < 3.0 * estimate.error { result is :undetected }
-  claim if estimate.counts > 3.0 * estimate.error { result is :strength(_) }
-  claim if result is :strength(rate) { rate >= 0.0 and identical(rate, estimate.counts / dwell) }
+  claim (result is :undetected) == (estimate.counts <= 3.0 * estimate.error)
+  claim if result is :strength(rate) { identical(rate, estimate.counts / dwell) }
+
+  // A strength is never negative, or so faint that `word` would run out of places for it.
+  claim if result is :strength(rate) { rate >= 0.0001 }
 
   if estimate.counts > noise_limit * estimate.error {
     :strength(estimate.counts / dwell)
