@@ -15,11 +15,17 @@ pub type Quality = good | poor
 
 pub fn judge(spectrum: Spectrum, expected: [F64]) -> Quality {
   require spectrum.size == expected.size
+  claim (result is :good) == is_explained(spectrum.map(count => F64(count)), expected)
 
-  seen_before = running_totals(spectrum.map(count => F64(count)))
+  counts = spectrum.map(count => F64(count))
+  seen_before = running_totals(counts)
   expected_before = running_totals(expected)
-  for width in run_widths {
-    for end in width..=spectrum.size {
+  for i, width in run_widths {
+    invariant every done in run_widths[..i] { are_runs_explained(counts, expected, done) }
+
+    for end in width..spectrum.size + 1 {
+      invariant every done in width..end { is_run_explained(counts, expected, width, done) }
+
       seen = seen_before[end] - seen_before[end - width]
       if is_far_off(seen, expected_before[end] - expected_before[end - width]) { return :poor }
     }
@@ -29,15 +35,44 @@ pub fn judge(spectrum: Spectrum, expected: [F64]) -> Quality {
 }
 
 // Taking the noise from the larger count keeps a few stray counts on an empty stretch from
-// looking significant.
+// looking significant. The test is written so that a NaN counts as far off.
 fn is_far_off(seen: F64, expected: F64) -> Bool {
   larger = max(max(seen, expected), 1.0)
-  (seen - expected).abs() > allowed_deviations * larger.sqrt() + allowed_share * larger
+  not (seen - expected).abs() <= allowed_deviations * larger.sqrt() + allowed_share * larger
 }
 
 // Entry i is the sum of the first i values.
 fn running_totals(values: [F64]) -> List<F64> {
+  claim result.size == values.size + 1
+  claim every end in 0..=values.size { identical(result[end], total_before(values, end)) }
+
   var totals = List.filled(values.size + 1, 0.0)
-  for i, value in values { totals[i + 1] = totals[i] + value }
+  for i, value in values {
+    invariant every end in 0..=i { identical(totals[end], total_before(values, end)) }
+
+    totals[i + 1] = totals[i] + value
+  }
+
   totals
+}
+
+// The rule that `judge` is proved to follow. It has its own copy of each limit, so that a slip in
+// one of the constants above fails the proof.
+pub spec fn is_explained(seen: [F64], expected: [F64]) -> Bool {
+  every width in [1, 2, 4, 8, 16, 32, 64] { are_runs_explained(seen, expected, width) }
+}
+
+spec fn are_runs_explained(seen: [F64], expected: [F64], width: Int) -> Bool {
+  every end in width..=seen.size { is_run_explained(seen, expected, width, end) }
+}
+
+spec fn is_run_explained(seen: [F64], expected: [F64], width: Int, end: Int) -> Bool {
+  seen_total = total_before(seen, end) - total_before(seen, end - width)
+  expected_total = total_before(expected, end) - total_before(expected, end - width)
+  larger = max(max(seen_total, expected_total), 1.0)
+  (seen_total - expected_total).abs() <= 5.0 * larger.sqrt() + 0.05 * larger
+}
+
+spec fn total_before(values: [F64], end: Int) -> F64 {
+  if 0 < end <= values.size { total_before(values, end - 1) + values[end - 1] } else { 0.0 }
 }
