@@ -6,20 +6,31 @@ import ./refusal { Refusal }
 pub data Row<T> { number: Int, cells: List<T?> }
 
 pub type RowBuilder<T: Copy> {
-  grid: Grid,
-  next_spot: Int = 0,  // The probe has passed every spot before this one.
-  next_row: Int = 0,
+  pub readonly grid: Grid,
+  pub readonly next_spot: Int = 0,  // The probe has passed every spot before this one.
+  pub readonly next_row: Int = 0,
   waiting: Map<Int, T> = Map(),  // by spot number, until the spot's row is taken
+  // Every value so far, including those whose rows have been taken.
+  pub readonly recorded: ProofOnly<SpecMap<Int, T>> = proof_only(SpecMap<Int, T>()),
 }
   claim 0 <= @next_row <= @grid.rows
   claim @next_row * @grid.columns <= @next_spot <= @grid.spot_count()
   claim every spot: Int {
     if spot >= @next_spot { not @waiting.has(spot) }
   }
+  claim every spot: Int {
+    if spot >= @next_row * @grid.columns { identical(@waiting.get(spot), @recorded.get(spot)) }
+  }
+  // Once the probe has passed a spot, nothing replaces its value or fills in its blank.
+  claim every method {
+    @next_spot >= old @next_spot and every spot in 0..old @next_spot {
+      identical(@recorded.get(spot), (old @recorded).get(spot))
+    }
+  }
 
 pub fn RowBuilder.new<T: Copy>(grid: Grid) -> RowBuilder<T> {
   claim result.grid == grid, result.next_spot == 0, result.next_row == 0
-  claim result.waiting.is_empty()
+  claim result.waiting.is_empty(), every spot: Int { not result.recorded.has(spot) }
 
   RowBuilder { grid }
 }
@@ -29,6 +40,10 @@ pub fn RowBuilder.record(edit self, spot: Int, take value: T) {
   claim succeeds == (old @next_spot <= spot < @grid.spot_count())
   claim if succeeds {
     identical(@waiting.get(spot), some(old value)) and @next_spot == spot + 1
+  }
+
+  claim if succeeds {
+    identical(@recorded, (old @recorded).with_entry(spot, old value))
   }
 
   claim if fails { identical(self, old self) }
@@ -41,6 +56,7 @@ pub fn RowBuilder.record(edit self, spot: Int, take value: T) {
   if not 0 <= spot < @grid.spot_count() { fail Refusal.outside_grid(@grid.spot_count() - 1) }
   if spot < @next_spot { fail Refusal.out_of_order(@next_spot - 1) }
 
+  @recorded = proof_only(@recorded.with_entry(spot, value))
   @waiting[spot] = value
   @next_spot = spot + 1
 }
@@ -49,6 +65,7 @@ pub fn RowBuilder.record(edit self, spot: Int, take value: T) {
 pub fn RowBuilder.finish(edit self) {
   claim @next_spot == @grid.spot_count()
   claim @grid == old @grid, @next_row == old @next_row, identical(@waiting, old @waiting)
+  claim identical(@recorded, old @recorded)
 
   @next_spot = @grid.spot_count()
 }
@@ -70,7 +87,8 @@ pub fn RowBuilder.take_row(edit self) -> Row<T>? {
     if spot >= @next_row * @grid.columns { identical(@waiting.get(spot), (old @waiting).get(spot)) }
   }
 
-  claim @grid == old @grid, @next_spot == old @next_spot
+  claim if result is some(row) { @shows(row) }
+  claim @grid == old @grid, @next_spot == old @next_spot, identical(@recorded, old @recorded)
 
   number = @next_row
   end = (number + 1) * @grid.columns
@@ -81,4 +99,13 @@ pub fn RowBuilder.take_row(edit self) -> Row<T>? {
   @waiting.retain((spot, _) => spot >= end)
   @next_row += 1
   Row { number, cells }
+}
+
+// Whether each of a row's cells has what was recorded for its spot, or is blank if nothing was.
+pub spec fn RowBuilder.shows(self, row: Row<T>) -> Bool {
+  0 <= row.number < @grid.rows
+    and row.cells.size == @grid.columns
+    and every column in 0..@grid.columns {
+      identical(row.cells[column], @recorded.get(@grid.spot_at(row.number, column)))
+    }
 }
