@@ -30,9 +30,18 @@ pub data Estimate { counts: Amount, error: StandardError }
 pub data Fit { estimates: List<Estimate>, expected: List<F64> }
 
 // Each shape is a reference, scaled so that it adds up to one count.
-pub type Fitter { channels: Size, shapes: List<List<F64>>, background: Background }
+pub type Fitter {
+  pub readonly channels: Size,
+  pub readonly shapes: List<List<F64>>,
+  background: Background,
+}
 
 pub fn Fitter.new(references: References) -> Fitter {
+  claim if succeeds {
+    result.shapes.size == references.all.size
+      and every reference in references.all { reference.spectrum.size == result.channels }
+  }
+
   first = references.all.first() else fail Refusal.no_references
   channels = first.spectrum.size
   shapes = references.all.map(reference => {
@@ -59,6 +68,11 @@ fn Fitter.distinct_shares(self) -> List<F64> {
 }
 
 pub fn Fitter.fit(self, spectrum: Spectrum) -> Fit {
+  claim succeeds == (spectrum.size == @channels)
+  claim if succeeds {
+    result.estimates.size == @shapes.size and result.expected.size == @channels
+  }
+
   if spectrum.size != @channels { fail Refusal.wrong_channels(@channels) }
 
   // A count's variance is its expected value. The count itself is only a first guess at that,

@@ -10,11 +10,14 @@ import ./spectrum { Spectrum }
 pub data Spot { number: Int, dwell: Dwell, spectrum: Spectrum }
 
 // The readings are in the references' order.
-type Cell { readings: List<Reading>, quality: Quality }
+pub type Cell { readings: List<Reading>, quality: Quality }
 
-pub type Scan { names: List<Text>, fitter: Fitter, rows: RowBuilder<Cell> }
+pub type Scan { names: List<Text>, fitter: Fitter, pub readonly rows: RowBuilder<Cell> }
 
 pub fn Scan.new(references: References, grid: Grid) -> Scan {
+  claim succeeds == (Fitter(references) succeeds)
+  claim if succeeds { result.is_for(references) and result.is_new(grid) }
+
   Scan {
     names: references.all.map(reference => reference.name),
     fitter: Fitter(references),
@@ -22,8 +25,25 @@ pub fn Scan.new(references: References, grid: Grid) -> Scan {
   }
 }
 
-// A spot that is refused changes nothing.
+// Whether the names and the fit both come from these references, in their order.
+pub spec fn Scan.is_for(self, references: References) -> Bool {
+  @names.size == references.all.size
+    and every i, name in @names { name == references.all[i].name }
+    and Fitter(references) returns fitter
+    and identical(@fitter, fitter)
+}
+
+pub spec fn Scan.is_new(self, grid: Grid) -> Bool { identical(@rows, RowBuilder.new<Cell>(grid)) }
+
 pub fn Scan.record(edit self, spot: Spot) {
+  claim succeeds == (old self).accepts(spot)
+  claim if succeeds {
+    @adds(old self, spot) and @rows.next_row == old @rows.next_row
+  }
+
+  claim if fails { identical(self, old self) }
+  claim @names == old @names, identical(@fitter, old @fitter)
+
   fit = @fitter.fit(spot.spectrum)
   cell = Cell {
     readings: fit.estimates.map(estimate => Reading(estimate, spot.dwell)),
@@ -31,6 +51,30 @@ pub fn Scan.record(edit self, spot: Spot) {
   }
 
   @rows.record(spot.number, cell)
+}
+
+pub spec fn Scan.accepts(self, spot: Spot) -> Bool {
+  spot.spectrum.size == @fitter.channels
+    and @rows.next_spot <= spot.number < @rows.grid.spot_count()
+}
+
+// Whether this scan has the cells of an earlier one, and just this spot's besides.
+pub spec fn Scan.adds(self, earlier: Scan, spot: Spot) -> Bool {
+  @rows.grid == earlier.rows.grid
+    and @rows.next_spot == spot.number + 1
+    and @rows.recorded.get(spot.number) is some(cell)
+    and cell.is_from(spot, @fitter)
+    and identical(@rows.recorded, earlier.rows.recorded.with_entry(spot.number, cell))
+}
+
+spec fn Cell.is_from(self, spot: Spot, fitter: Fitter) -> Bool {
+  fitter.fit(spot.spectrum) returns fit
+    and @readings.size == fit.estimates.size
+    and every i, estimate in fit.estimates {
+      identical(@readings[i], Reading(estimate, spot.dwell))
+    }
+    and (@quality is :good)
+      == quality.is_explained(spot.spectrum.map(count => F64(count)), fit.expected)
 }
 
 pub fn Scan.finish(edit self) { @rows.finish() }

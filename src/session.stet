@@ -7,10 +7,28 @@ import ./scan { Scan }
 pub type Next = go_on | close
 
 pub type Session { references: References, scan: Scan? = none, line_number: Int = 0 }
+  claim if @scan is some(scan) { scan.is_for(@references) }
 
 pub fn Session.new() -> Session { Session { references: References() } }
 
 pub fn Session.handle<E>(edit self, line: [u8], send: fn(Str) fails E) -> Next fails E {
+  // A scan starts empty, on the grid that was asked for.
+  claim if old @scan is none and command.parse(line) returns :scan(grid) and @scan is some(scan) {
+    scan.is_new(grid)
+  }
+
+  // A valid spot is added to the scan. Any other leaves it as it was, and so may be sent again.
+  claim if succeeds and old @scan is some(earlier) and command.parse(line) returns :spot(spot) {
+    @scan is some(scan)
+      and if earlier.accepts(spot) { scan.adds(earlier, spot) } else { identical(scan, earlier) }
+  }
+
+  claim if command.parse(line) fails _ {
+    identical(@scan, old @scan) and identical(@references, old @references)
+  }
+
+  claim if succeeds and old @scan is not none and command.is_spot(line) { result is :go_on }
+
   @line_number += 1
   @run(command.parse(line), send) catch Refusal(refusal) {
     send("error {@line_number} {refusal.message()}\n")
