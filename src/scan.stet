@@ -81,13 +81,57 @@ pub fn Scan.finish(edit self) { @rows.finish() }
 
 // Sends the rows that the probe has passed. A long skip makes many, so it sends a line at a time.
 pub fn Scan.send_rows<E>(edit self, send: fn(Str) fails E) fails E {
-  while @rows.take_row() is some(row) {
-    for i, name in @names {
-      send("row {row.number} {name}{words(row, cell => cell.readings[i].word())}\n")
+  // Each of them is sent once, in order, with all that was recorded in it.
+  claim before send_row(names, row, _) {
+    names == old @names
+      and row.number == old @rows.next_row + send_row.calls.size
+      and (old @rows).shows(row)
+  }
+
+  claim if succeeds {
+    @rows.next_row == old @rows.next_row + send_row.calls.size and @owes_no_rows()
+  }
+
+  while @rows.take_row() is some(row) { send_row(@names, row, send) }
+}
+
+pub spec fn Scan.owes_no_rows(self) -> Bool {
+  @rows.next_row == @rows.next_spot / @rows.grid.columns
+}
+
+fn send_row<E>(names: [Text], row: Row<Cell>, send: fn(Str) fails E) fails E {
+  // Each element's line has its own name and readings, and the marks come last.
+  claim before send_line(line, _) {
+    i = send_line.calls.size
+    expected = if i < names.size {
+      "row {row.number} {names[i]}".bytes + row.cells.flat_map(slot => reading_word(slot, i))
+    } else {
+      "fit {row.number}".bytes + row.cells.flat_map(slot => quality_word(slot))
     }
 
-    send("fit {row.number}{words(row, cell => cell.quality.name)}\n")
+    line.bytes == expected + "\n".bytes
   }
+
+  claim if succeeds { send_line.calls.size == names.size + 1 }
+
+  for i, name in names {
+    send_line("row {row.number} {name}{words(row, cell => cell.readings[i].word())}\n", send)
+  }
+
+  send_line("fit {row.number}{words(row, cell => cell.quality.name)}\n", send)
+}
+
+// A claim can't name a callback's calls, so it names this function's.
+fn send_line<E>(line: Str, send: fn(Str) fails E) fails E { send(line) }
+
+spec fn reading_word(slot: Cell?, element: Int) -> [u8] {
+  cell = slot else return " -".bytes
+  if cell.readings.get(element) is some(reading) { " ".bytes + reading.word().bytes } else { [] }
+}
+
+spec fn quality_word(slot: Cell?) -> [u8] {
+  cell = slot else return " -".bytes
+  " ".bytes + cell.quality.name.bytes
 }
 
 fn words(row: Row<Cell>, word_for: fn(Cell) -> Text) -> Text {
