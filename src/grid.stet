@@ -40,3 +40,15 @@ pub proof fn the_probe_never_jumps(grid: Grid, from: (Int, Int), to: (Int, Int))
     (to.0 == from.0 and (to.1 - from.1).abs() == 1) or (to.0 == from.0 + 1 and to.1 == from.1)
   }
 }
+
+// So no accepted spot is lost, and no cell's spot is refused as off the grid.
+pub proof fn every_spot_has_a_cell(grid: Grid, spot: Int) {
+  claim (0 <= spot < grid.spot_count()) == any row in 0..grid.rows {
+    any column in 0..grid.columns { grid.spot_at(row, column) == spot }
+  }
+
+  if 0 <= spot < grid.spot_count() {
+    (row, along) = (spot / grid.columns, spot % grid.columns)
+    prove grid.spot_at(row, along) == spot or grid.spot_at(row, grid.columns - 1 - along) == spot
+  }
+}

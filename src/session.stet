@@ -7,20 +7,24 @@ import ./scan { Scan }
 pub type Next = go_on | close
 
 pub type Session { references: References, scan: Scan? = none, line_number: Int = 0 }
-  claim if @scan is some(scan) { scan.is_for(@references) }
+  claim if @scan is some(open) { open.is_for(@references) }
 
 pub fn Session.new() -> Session { Session { references: References() } }
 
 pub fn Session.handle<E>(edit self, line: [u8], send: fn(Str) fails E) -> Next fails E {
   // A scan starts empty, on the grid that was asked for.
-  claim if old @scan is none and command.parse(line) returns :scan(grid) and @scan is some(scan) {
-    scan.is_new(grid)
+  claim if old @scan is none and command.parse(line) returns :scan(grid) and @scan is some(open) {
+    open.is_new(grid)
   }
 
   // A valid spot is added to the scan. Any other leaves it as it was, and so may be sent again.
   claim if succeeds and old @scan is some(earlier) and command.parse(line) returns :spot(spot) {
-    @scan is some(scan)
-      and if earlier.accepts(spot) { scan.adds(earlier, spot) } else { identical(scan, earlier) }
+    @scan is some(open)
+      and if earlier.accepts(spot) {
+        open.adds(earlier, spot) and open.owes_no_rows()
+      } else {
+        identical(open, earlier)
+      }
   }
 
   claim if command.parse(line) fails _ {
@@ -28,6 +32,27 @@ pub fn Session.handle<E>(edit self, line: [u8], send: fn(Str) fails E) -> Next f
   }
 
   claim if succeeds and old @scan is not none and command.is_spot(line) { result is :go_on }
+
+  // The rows go on from where the last command's stopped, so none is repeated or left out.
+  claim before scan.send_row(_, row, _) {
+    old @scan is some(earlier)
+      and row.number == rows_sent(earlier)
+      and if command.parse(line) returns :end { earlier.rows.shows(row) }
+  }
+
+  claim if succeeds and old @scan is some(earlier) {
+    if @scan is some(open) {
+      open.rows.next_row == rows_sent(earlier)
+    } else {
+      send_done.calls.size == 1
+    }
+  }
+
+  // Only `end` closes a scan, and `done` follows the grid's last row.
+  claim if old @scan is not none { (@scan is none) == (command.parse(line) returns :end) }
+  claim before send_done(_) {
+    old @scan is some(earlier) and rows_sent(earlier) == earlier.rows.grid.rows
+  }
 
   @line_number += 1
   @run(command.parse(line), send) catch Refusal(refusal) {
@@ -62,7 +87,13 @@ fn Session.run<E>(edit self, take given: Command, send: fn(Str) fails E) fails E
       var scan = @scan.take() else fail Refusal.no_scan
       scan.finish()
       scan.send_rows(send)
-      send("done\n")
+      send_done(send)
     }
   }
 }
+
+// This is a function so that a claim can name it.
+fn send_done<E>(send: fn(Str) fails E) fails E { send("done\n") }
+
+// How many rows have been sent so far, given the scan as it was before this command.
+spec fn rows_sent(earlier: Scan) -> Int { earlier.rows.next_row + scan.send_row.calls.size }
