@@ -35,9 +35,9 @@ pub fn judge(spectrum: Spectrum, expected: [F64]) -> Quality {
 }
 
 // Taking the noise from the larger count keeps a few stray counts on an empty stretch from
-// looking significant. The test is written so that a NaN counts as far off.
+// looking significant, even where the fit strays below zero. A NaN counts as far off.
 fn is_far_off(seen: F64, expected: F64) -> Bool {
-  larger = max(max(seen, expected), 1.0)
+  larger = max(max(seen, expected.abs()), 1.0)
   not (seen - expected).abs() <= allowed_deviations * larger.sqrt() + allowed_share * larger
 }
 
@@ -69,7 +69,7 @@ spec fn are_runs_explained(seen: [F64], expected: [F64], width: Int) -> Bool {
 spec fn is_run_explained(seen: [F64], expected: [F64], width: Int, end: Int) -> Bool {
   seen_total = total_before(seen, end) - total_before(seen, end - width)
   expected_total = total_before(expected, end) - total_before(expected, end - width)
-  larger = max(max(seen_total, expected_total), 1.0)
+  larger = max(max(seen_total, expected_total.abs()), 1.0)
   (seen_total - expected_total).abs() <= 5.0 * larger.sqrt() + 0.05 * larger
 }
 

@@ -2,6 +2,7 @@ import math
 import random
 import ./detector { Element, means, noiseless, noisy, references_for }
 import ./fit { Fitter }
+import ./references { Reference, References }
 
 fn judge_fit(fitter: Fitter, spectrum: Spectrum) -> Quality {
   judge(spectrum, fitter.fit(spectrum).expected)
@@ -20,6 +21,22 @@ test "small misses add up over a run of channels" {
   expect judge(List.filled(16, u32(115)), List.filled(16, 100.0)) == :good
 }
 
+test "on an empty stretch, the fit may stray as far below zero as above it" {
+  (stray, quality) = each((0.1, Quality.good), (0.35, :good), (0.45, :poor))
+  expect judge(List.filled(64, u32(0)), List.filled(64, each(stray, -stray))) == quality
+}
+
+// Noise in a peak makes the background dip a tenth of a count below zero beside it.
+test "a wide peak with no background isn't poor" {
+  peak = List.filled_by(512, channel => (-(F64(channel - 256) / 25.0).powi(2)).exp())
+  var references = References(), rng = random.new(1)
+  references.add(Reference { name: "wide", spectrum: noiseless(peak.map(height => 1e9 * height)) })
+  fitter = Fitter(references)
+  for _ in 0..200 {
+    expect judge_fit(fitter, noisy(edit rng, peak.map(height => 1000.0 * height))) == :good
+  }
+}
+
 test "a fit that isn't a number explains nothing" {
   var expected = List.filled(16, 100.0)
   expected[each(0, 15)] = (-1.0).sqrt()
@@ -35,7 +52,7 @@ fn worst_run(spectrum: Spectrum, expected: [F64]) -> F64 {
     for start in 0..=spectrum.size - width {
       seen = F64(spectrum[start..start + width].sum(count => Int(count)))
       fitted = math.sum(expected[start..start + width])
-      larger = max(1.0, max(seen, fitted))
+      larger = max(1.0, max(seen, fitted.abs()))
       worst = max(worst, (seen - fitted).abs() - 5.0 * larger.sqrt() - larger / 20.0)
     }
   }
