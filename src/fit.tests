@@ -1,11 +1,24 @@
 import random
 import ./detector { Element, means, noiseless, noisy, references_for }
+import ./labs { draw_lab, draw_scale }
+import ./quality
 import ./references { Reference }
 
 const blend: List<(Element, F64)> = [(:iron, 30_000.0), (:arsenic, 5000.0), (:lead, 200_000.0)]
 const blend_counts = [30_000.0, 0.0, 0.0, 5000.0, 200_000.0]
 
 fn fitter() -> Fitter { Fitter(references_for(Element.all)) }
+
+type Channels = Int where 16 <= it <= 8192
+
+// Misses that are measured in standard errors should have a mean of 0 and a spread of 1. Each is
+// allowed four times what a sample of this size usually strays by.
+fn expect_standard_scatter(misses: [F64]) {
+  expect misses.size >= 200
+  size = F64(misses.size)
+  expect (math.sum(misses) / size).abs() < 4.0 / size.sqrt()
+  expect ((math.dot(misses, misses) / size).sqrt() - 1.0).abs() < 4.0 / (2.0 * size).sqrt()
+}
 
 test "overlapping elements are separated exactly" {
   exact = means(blend)
@@ -41,6 +54,63 @@ test "estimates scatter around the truth by their standard errors" {
     misses = fits.map(fit => (fit.estimates[i].counts - blend_counts[i]) / fit.estimates[i].error)
     expect (math.sum(misses) / 300.0).abs() < 0.2
     expect 0.85 < (math.dot(misses, misses) / 300.0).sqrt() < 1.15
+  }
+}
+
+// A seed makes these draws the same on every run, since noise breaks any limit now and then.
+test "drawn blends are found to within their standard errors, and their spots are good" {
+  set_time_limit(120s)
+  (fewest, most, draws) = each((16, 63, 1500), (64, 511, 600), (512, 8192, 100))
+  var rng = random.new(fewest), misses = List<F64>(), absent = 0, false_detections = 0
+  for _ in 0..draws {
+    lab = draw_lab(edit rng, rng.between(fewest, most))
+    truth = lab.draw_blend(edit rng)
+    level = if rng.chance(0.1) { 0.0 } else { draw_scale(edit rng, 0.1, F64(lab.channels).powi(2)) }
+    spectrum = noisy(edit rng, lab.means(truth, lab.draw_background(edit rng, level)))
+    fit = lab.fitter.fit(spectrum)
+    expect quality.judge(spectrum, fit.expected) == :good
+
+    for i, Estimate { counts, error } in fit.estimates {
+      miss = (counts - truth[i]) / error
+      expect miss.abs() < 5.0
+      if truth[i] > 4.0 * error { misses.push(miss) }  // Nearer to zero, the scatter is cut off.
+      if truth[i] == 0.0 { absent += 1 }
+      if truth[i] == 0.0 and miss > 3.0 { false_detections += 1 }
+    }
+  }
+
+  expect_standard_scatter(misses)
+  expect false_detections <= 2 + absent / 300
+}
+
+test "drawn blends without noise are separated exactly, however bright the background" (
+  channels: Channels,
+  seed: u64,
+) {
+  set_time_limit(120s)
+  var rng = random.new(seed)
+  lab = draw_lab(edit rng, channels)
+  truth = lab.draw_blend(edit rng)
+  background = lab.draw_background(edit rng, draw_scale(edit rng, 0.01, 1e9), max_decay: 0.0)
+  exact = lab.means(truth, background)
+  for i, Estimate { counts, error } in lab.fitter.fit_with_variances(exact, exact).estimates {
+    expect (counts - truth[i]).abs() < error / 20.0
+  }
+}
+
+// Every element is plainly there, so that none is held at zero.
+test "each drawn element's standard error is the scatter of its own estimates" {
+  set_time_limit(120s)
+  var rng = random.new(each(0..12))
+  lab = draw_lab(edit rng, rng.between(16, 200))
+  truth = lab.shapes.map(_ => draw_scale(edit rng, 1e5, 1e7))
+  spot =
+    lab.means(truth, lab.draw_background(edit rng, draw_scale(edit rng, 10.0, 1e6), max_decay: 0.0))
+  fits = List.filled_by(400, _ => lab.fitter.fit(noisy(edit rng, spot)))
+  for i, counts in truth {
+    expect_standard_scatter(
+      fits.map(fit => (fit.estimates[i].counts - counts) / fit.estimates[i].error)
+    )
   }
 }
 

@@ -1,0 +1,76 @@
+// Draws simulated detectors, elements and walls, for tests that need to know the right answer.
+import math
+import random { Rng }
+import ./detector { noiseless }
+import ./fit { Fitter }
+import ./references { Reference, References }
+
+// Each shape is one element's spectrum, and adds up to one count.
+pub data Lab { channels: Size, shapes: List<List<F64>>, fitter: Fitter }
+
+// Each power of ten in the range is as likely as the next.
+pub fn draw_scale(edit rng: Rng, low: F64, high: F64) -> F64 { low * (high / low).pow(rng.float()) }
+
+// Each element has up to three lines, and about a third of the lines overlap an earlier one.
+pub fn draw_lab(edit rng: Rng, channels: Size) -> Lab {
+  loop {
+    width = draw_scale(edit rng, 0.3, 0.5 + F64(channels) / 100.0)
+    var shapes = List<List<F64>>(), centers = List<F64>(), references = References()
+    for element in 0..rng.between(1, min(channels / 8, 10)) {
+      var shape = List.filled(channels, 0.0)
+      for _ in 0..rng.between(1, 3) {
+        center = if rng.chance(0.3) and rng.choice(centers) is some(other) {
+          (other + width * rng.normal()).clamp(0.0, F64(channels - 1))
+        } else {
+          rng.float() * F64(channels - 1)
+        }
+
+        centers.push(center)
+        add_line(edit shape, center, width, height: draw_scale(edit rng, 0.1, 1.0))
+      }
+
+      total = math.sum(shape)
+      shapes.push(shape.map(value => value / total))
+      references.add(Reference {
+        name: "E{element}",
+        spectrum: noiseless(shape.map(value => 1e9 * value)),
+      })
+    }
+
+    fitter = Fitter(references) catch :indistinct_references(_) { continue }
+    return Lab { channels, shapes, fitter }
+  }
+}
+
+// As in a real detector, lines are wider at higher energies: twice as wide in the last channel.
+fn add_line(edit shape: [F64], center: F64, first_width: F64, height: F64) {
+  width = first_width * (1.0 + 3.0 * center / F64(shape.size)).sqrt()
+  for channel, edit value in shape {
+    value += height * (-((F64(channel) - center) / width).powi(2) / 2.0).exp()
+  }
+}
+
+// Returns each element's true counts. About a third of the elements are absent.
+pub fn Lab.draw_blend(self, edit rng: Rng) -> List<F64> {
+  @shapes.map(_ => if rng.chance(0.3) { 0.0 } else { draw_scale(edit rng, 10.0, 1e8) })
+}
+
+// Returns a slope with a broad hill on it, whose top is at most `level` counts a channel.
+// With no decay it's a parabola, which the fitter's spline can follow exactly.
+pub fn Lab.draw_background(self, edit rng: Rng, level: F64, max_decay: F64 = 4.0) -> List<F64> {
+  (first, last, hill, decay) =
+    (rng.float(), rng.float(), 12.0 * rng.float(), max_decay * rng.float())
+  List.filled_by(@channels, channel => {
+    x = (F64(channel) + 0.5) / F64(@channels)
+    level / 4.0 * (first * (1.0 - x) + last * x + hill * x * (1.0 - x)) * (-decay * x).exp()
+  })
+}
+
+// Returns the mean count in each channel.
+pub fn Lab.means(self, blend: [F64], take background: List<F64>) -> List<F64> {
+  for i, counts in blend {
+    for channel, edit mean in background { mean += counts * @shapes[i][channel] }
+  }
+
+  background
+}
