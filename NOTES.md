@@ -7,7 +7,8 @@
   sweeps sideways, so each row can be returned as soon as the probe leaves it.
 - **What is the noise limit?** Here it's three standard errors of the element's fitted counts.
 - **When do the references explain a spot poorly?** Here, when some run of channels is off by more
-  than five standard deviations plus 5%. The lab should try both thresholds on real scans.
+  than five standard deviations plus 5% of its counts above the background. A run has 1, 2, 4, 8,
+  16, 32 or 64 channels. The lab should try both thresholds on real scans.
 - **What is a strength measured in?** Here, counts per second. A concentration would need a
   calibration that the brief doesn't give.
 

@@ -26,8 +26,9 @@ type StandardError = F64 where 0.5 <= it < F64.infinity()
 // The counts that came from one element, and their standard error.
 pub data Estimate { counts: Amount, error: StandardError }
 
-// The estimates are in the references' order. `expected` is the fitted count in each channel.
-pub data Fit { estimates: List<Estimate>, expected: List<F64> }
+// The estimates are in the references' order. `expected` is the fitted count in each channel, and
+// `background` is the part of it that doesn't come from the references.
+pub data Fit { estimates: List<Estimate>, expected: List<F64>, background: List<F64> }
 
 // Each shape is a reference, scaled so that it adds up to one count.
 pub type Fitter {
@@ -102,12 +103,17 @@ fn Fitter.fit_with_variances(self, counts: [F64], variances: [F64]) -> Fit {
   amounts = nonnegative.solve(gram, peaks.map(peak => math.dot(peak, residue)))
   for i, amount in amounts { subtract(edit residue, amount, peaks[i]) }
 
+  expected = List.filled_by(@channels, i => counts[i] - residue[i] / scales[i])
+  var background = expected
+  for i, amount in amounts { subtract(edit background, amount, @shapes[i]) }
+
   // The inverse allows for overlap: the more that other references can mimic one, the larger its
   // error is.
   errors = Cholesky(gram).inverse_diagonal().map(variance => variance.sqrt())
   Fit {
     estimates: List.filled_by(amounts.size, i => Estimate { counts: amounts[i], error: errors[i] }),
-    expected: List.filled_by(@channels, i => counts[i] - residue[i] / scales[i]),
+    expected,
+    background,
   }
 }
 

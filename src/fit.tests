@@ -68,7 +68,7 @@ test "drawn blends are found to within their standard errors, and their spots ar
     level = if rng.chance(0.1) { 0.0 } else { draw_scale(edit rng, 0.1, F64(lab.channels).powi(2)) }
     spectrum = noisy(edit rng, lab.means(truth, lab.draw_background(edit rng, level)))
     fit = lab.fitter.fit(spectrum)
-    expect quality.judge(spectrum, fit.expected) == :good
+    expect quality.judge(spectrum, fit.expected, fit.background) == :good
 
     for i, Estimate { counts, error } in fit.estimates {
       miss = (counts - truth[i]) / error
@@ -93,8 +93,13 @@ test "drawn blends without noise are separated exactly, however bright the backg
   truth = lab.draw_blend(edit rng)
   background = lab.draw_background(edit rng, draw_scale(edit rng, 0.01, 1e9), max_decay: 0.0)
   exact = lab.means(truth, background)
-  for i, Estimate { counts, error } in lab.fitter.fit_with_variances(exact, exact).estimates {
+  fit = lab.fitter.fit_with_variances(exact, exact)
+  for i, Estimate { counts, error } in fit.estimates {
     expect (counts - truth[i]).abs() < error / 20.0
+  }
+
+  for channel, mean in exact {
+    expect (fit.background[channel] - background[channel]).abs() < (1.0 + mean).sqrt() / 2.0
   }
 }
 

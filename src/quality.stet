@@ -9,25 +9,33 @@ const run_widths = [1, 2, 4, 8, 16, 32, 64]
 const allowed_deviations = 5.0
 
 // No reference is perfect, and with enough counts the smallest flaw would stand out from the noise.
+// The background gets no such allowance, since a small share of a bright one can pass for pigment.
 const allowed_share = 0.05
 
 pub type Quality = good | poor
 
-pub fn judge(spectrum: Spectrum, expected: [F64]) -> Quality {
-  require spectrum.size == expected.size
-  claim (result is :good) == is_explained(spectrum.map(count => F64(count)), expected)
+pub fn judge(spectrum: Spectrum, expected: [F64], background: [F64]) -> Quality {
+  require spectrum.size == expected.size, spectrum.size == background.size
+  claim (result is :good) == is_explained(spectrum.map(count => F64(count)), expected, background)
 
   counts = spectrum.map(count => F64(count))
   seen_before = running_totals(counts)
   expected_before = running_totals(expected)
+  background_before = running_totals(background)
   for i, width in run_widths {
-    invariant every done in run_widths[..i] { are_runs_explained(counts, expected, done) }
+    invariant every done in run_widths[..i] {
+      are_runs_explained(counts, expected, background, done)
+    }
 
     for end in width..spectrum.size + 1 {
-      invariant every done in width..end { is_run_explained(counts, expected, width, done) }
+      invariant every done in width..end {
+        is_run_explained(counts, expected, background, width, done)
+      }
 
       seen = seen_before[end] - seen_before[end - width]
-      if is_far_off(seen, expected_before[end] - expected_before[end - width]) { return :poor }
+      fitted = expected_before[end] - expected_before[end - width]
+      beneath = background_before[end] - background_before[end - width]
+      if is_far_off(seen, fitted, beneath) { return :poor }
     }
   }
 
@@ -36,9 +44,10 @@ pub fn judge(spectrum: Spectrum, expected: [F64]) -> Quality {
 
 // Taking the noise from the larger count keeps a few stray counts on an empty stretch from
 // looking significant, even where the fit strays below zero. A NaN counts as far off.
-fn is_far_off(seen: F64, expected: F64) -> Bool {
+fn is_far_off(seen: F64, expected: F64, background: F64) -> Bool {
   larger = max(max(seen, expected.abs()), 1.0)
-  not (seen - expected).abs() <= allowed_deviations * larger.sqrt() + allowed_share * larger
+  peaks = max(larger - max(background, 0.0), 0.0)
+  not (seen - expected).abs() <= allowed_deviations * larger.sqrt() + allowed_share * peaks
 }
 
 // Entry i is the sum of the first i values.
@@ -58,19 +67,27 @@ fn running_totals(values: [F64]) -> List<F64> {
 
 // The rule that `judge` is proved to follow. It has its own copy of each limit, so that a slip in
 // one of the constants above fails the proof.
-pub spec fn is_explained(seen: [F64], expected: [F64]) -> Bool {
-  every width in [1, 2, 4, 8, 16, 32, 64] { are_runs_explained(seen, expected, width) }
+pub spec fn is_explained(seen: [F64], expected: [F64], background: [F64]) -> Bool {
+  every width in [1, 2, 4, 8, 16, 32, 64] { are_runs_explained(seen, expected, background, width) }
 }
 
-spec fn are_runs_explained(seen: [F64], expected: [F64], width: Int) -> Bool {
-  every end in width..=seen.size { is_run_explained(seen, expected, width, end) }
+spec fn are_runs_explained(seen: [F64], expected: [F64], background: [F64], width: Int) -> Bool {
+  every end in width..=seen.size { is_run_explained(seen, expected, background, width, end) }
 }
 
-spec fn is_run_explained(seen: [F64], expected: [F64], width: Int, end: Int) -> Bool {
+spec fn is_run_explained(
+  seen: [F64],
+  expected: [F64],
+  background: [F64],
+  width: Int,
+  end: Int,
+) -> Bool {
   seen_total = total_before(seen, end) - total_before(seen, end - width)
   expected_total = total_before(expected, end) - total_before(expected, end - width)
+  background_total = total_before(background, end) - total_before(background, end - width)
   larger = max(max(seen_total, expected_total.abs()), 1.0)
-  (seen_total - expected_total).abs() <= 5.0 * larger.sqrt() + 0.05 * larger
+  peaks = max(larger - max(background_total, 0.0), 0.0)
+  (seen_total - expected_total).abs() <= 5.0 * larger.sqrt() + 0.05 * peaks
 }
 
 spec fn total_before(values: [F64], end: Int) -> F64 {

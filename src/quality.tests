@@ -1,11 +1,17 @@
 import math
 import random
 import ./detector { Element, means, noiseless, noisy, references_for }
-import ./fit { Fitter }
+import ./fit { Fit, Fitter }
+import ./labs { draw_lab, draw_scale }
 import ./references { Reference, References }
 
 fn judge_fit(fitter: Fitter, spectrum: Spectrum) -> Quality {
-  judge(spectrum, fitter.fit(spectrum).expected)
+  fit = fitter.fit(spectrum)
+  judge(spectrum, fit.expected, fit.background)
+}
+
+fn judge_peaks(spectrum: Spectrum, expected: [F64]) -> Quality {
+  judge(spectrum, expected, background: List.filled(expected.size, 0.0))
 }
 
 test "a channel may be off by five deviations plus 5%, either way and at either end" {
@@ -13,17 +19,24 @@ test "a channel may be off by five deviations plus 5%, either way and at either 
   (count, quality) = each((8999, Quality.poor), (9001, :good), (11_080, :good), (11_081, :poor))
   var spectrum = List.filled(16, u32(10_000))
   spectrum[channel] = u32(count)
-  expect judge(spectrum, List.filled(16, 10_000.0)) == quality
+  expect judge_peaks(spectrum, List.filled(16, 10_000.0)) == quality
+}
+
+test "the 5% is of the counts above the background" {
+  (background, fewest) = each((-1e6, 9000), (6000.0, 9300), (10_000.0, 9500), (1e6, 9500))
+  (count, quality) = each((fewest - 1, Quality.poor), (fewest, Quality.good))
+  spectrum = List.filled(15, u32(10_000)) + [u32(count)]
+  expect judge(spectrum, List.filled(16, 10_000.0), List.filled(16, background)) == quality
 }
 
 test "small misses add up over a run of channels" {
-  expect judge(List.filled(64, u32(115)), List.filled(64, 100.0)) == :poor
-  expect judge(List.filled(16, u32(115)), List.filled(16, 100.0)) == :good
+  expect judge_peaks(List.filled(64, u32(115)), List.filled(64, 100.0)) == :poor
+  expect judge_peaks(List.filled(16, u32(115)), List.filled(16, 100.0)) == :good
 }
 
 test "on an empty stretch, the fit may stray as far below zero as above it" {
   (stray, quality) = each((0.1, Quality.good), (0.35, :good), (0.45, :poor))
-  expect judge(List.filled(64, u32(0)), List.filled(64, each(stray, -stray))) == quality
+  expect judge_peaks(List.filled(64, u32(0)), List.filled(64, each(stray, -stray))) == quality
 }
 
 // Noise in a peak makes the background dip a tenth of a count below zero beside it.
@@ -40,12 +53,12 @@ test "a wide peak with no background isn't poor" {
 test "a fit that isn't a number explains nothing" {
   var expected = List.filled(16, 100.0)
   expected[each(0, 15)] = (-1.0).sqrt()
-  expect judge(List.filled(16, u32(100)), expected) == :poor
+  expect judge_peaks(List.filled(16, u32(100)), expected) == :poor
 }
 
 // By how many counts the worst run is further off than it may be. Each run is added up afresh, so
 // the bright channels before it can't add any rounding.
-fn worst_run(spectrum: Spectrum, expected: [F64]) -> F64 {
+fn worst_run(spectrum: Spectrum, expected: [F64], background: [F64]) -> F64 {
   var worst = -F64.infinity()
   for power in 0..=6 {
     width = 1 << power
@@ -53,7 +66,8 @@ fn worst_run(spectrum: Spectrum, expected: [F64]) -> F64 {
       seen = F64(spectrum[start..start + width].sum(count => Int(count)))
       fitted = math.sum(expected[start..start + width])
       larger = max(1.0, max(seen, fitted.abs()))
-      worst = max(worst, (seen - fitted).abs() - 5.0 * larger.sqrt() - larger / 20.0)
+      peaks = (larger - math.sum(background[start..start + width])).clamp(0.0, larger)
+      worst = max(worst, (seen - fitted).abs() - 5.0 * larger.sqrt() - peaks / 20.0)
     }
   }
 
@@ -75,6 +89,8 @@ test "a spot turns poor at just the count that puts one of its runs off" (
     (if channel < start - 64 { 4e9 } else { level }) * (0.5 + 0.5 * rng.float())
   })
 
+  background = expected.map(count => count * (1.5 * rng.float() - 0.25))
+
   // A search for the smallest poor miss tries spectra ever closer to the limit, on both sides.
   var good = 0, poor = 1 << 36
   while poor - good > 1 {
@@ -85,18 +101,20 @@ test "a spot turns poor at just the count that puts one of its runs off" (
       count = u32((Int(count) + if is_excess { share } else { -share }).clamp(0, u32.max_value()))
     }
 
-    worst = worst_run(spectrum, expected)
+    worst = worst_run(spectrum, expected, background)
     if worst > 0.0 { poor = miss } else { good = miss }
 
     // Rounding in the running totals may decide a run that's within a hundredth of a count.
-    if worst.abs() > 0.01 { expect (judge(spectrum, expected) is :poor) == (worst > 0.0) }
+    if worst.abs() > 0.01 {
+      expect (judge(spectrum, expected, background) is :poor) == (worst > 0.0)
+    }
   }
 }
 
 test "the brightest spectrum doesn't blur the limit in its last channel" {
   (count, quality) = each((27, Quality.good), (28, :poor))
   spectrum = List.filled(8191, u32.max_value()) + [u32(count)]
-  expect judge(spectrum, List.filled(8191, 4_294_967_294.7) + [0.1]) == quality
+  expect judge_peaks(spectrum, List.filled(8191, 4_294_967_294.7) + [0.1]) == quality
 }
 
 test "noise alone doesn't make a fit poor, from an empty spot to a very bright one" {
@@ -120,4 +138,66 @@ test "a detector that has drifted by two channels makes the fit poor" {
   spot = means([(:lead, 200_000.0)], background: 200.0)
   drifted = List.filled_by(spot.size, channel => spot[max(channel - 2, 0)])
   expect judge_fit(Fitter(references_for([:lead])), noiseless(drifted)) == :poor
+}
+
+// Whether some element is further from the truth than noise or a 5% flaw would take it.
+fn is_wrong(fit: Fit, truth: [F64]) -> Bool {
+  any i, estimate in fit.estimates {
+    (estimate.counts - truth[i]).abs() > 5.0 * estimate.error + 0.05 * truth[i]
+  }
+}
+
+// Cuts a background off below a channel, as a filter does. A narrower edge is sharper.
+fn with_edge(background: [F64], edge: F64, width: F64) -> List<F64> {
+  List.filled_by(background.size, channel => {
+    background[channel] / (1.0 + ((edge - F64(channel)) / width).exp())
+  })
+}
+
+test "a bright edge that passes for an element makes the spot poor" {
+  set_time_limit(120s)
+  fitter = Fitter(references_for(Element.all))
+  var wrong = 0
+  for level in [2e4, 1e6, 1e8] {
+    tube = means([], background: level)
+    for width in [0.1, 1.0, 3.0, 10.0] {
+      for edge in 100..450 by 7 {
+        spectrum = noiseless(with_edge(tube, F64(edge), width))
+        if is_wrong(fitter.fit(spectrum), [0.0; 5]) {
+          expect judge_fit(fitter, spectrum) == :poor
+          wrong += 1
+        }
+      }
+    }
+  }
+
+  expect wrong >= 50
+}
+
+test "a step of a few percent in a bright background doesn't pass for iron in a good spot" {
+  step = with_edge(List.filled(512, 50_000.0), edge: 209.0, width: 1.0)
+  spectrum = noiseless(step.map(count => 1e6 + count))
+  fitter = Fitter(references_for([:iron]))
+  expect is_wrong(fitter.fit(spectrum), [0.0])
+  expect judge_fit(fitter, spectrum) == :poor
+}
+
+// Some edges look so like a peak on a smooth curve that the fit leaves nothing to mark.
+test "few drawn edges leave wrong strengths in a good spot" {
+  set_time_limit(120s)
+  var rng = random.new(5), wrong = 0, unmarked = 0
+  for _ in 0..2000 {
+    lab = draw_lab(edit rng, rng.between(16, 512))
+    truth = lab.draw_blend(edit rng)
+    tube = lab.draw_background(edit rng, draw_scale(edit rng, 2e4, 1e9))
+    background = with_edge(tube, rng.float() * F64(lab.channels), draw_scale(edit rng, 0.1, 30.0))
+    spectrum = noisy(edit rng, lab.means(truth, background))
+    if is_wrong(lab.fitter.fit(spectrum), truth) {
+      wrong += 1
+      if judge_fit(lab.fitter, spectrum) is :good { unmarked += 1 }
+    }
+  }
+
+  expect wrong >= 500
+  expect unmarked <= wrong / 100
 }

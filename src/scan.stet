@@ -47,7 +47,7 @@ pub fn Scan.record(edit self, spot: Spot) {
   fit = @fitter.fit(spot.spectrum)
   cell = Cell {
     readings: fit.estimates.map(estimate => Reading(estimate, spot.dwell)),
-    quality: quality.judge(spot.spectrum, fit.expected),
+    quality: quality.judge(spot.spectrum, fit.expected, fit.background),
   }
 
   @rows.record(spot.number, cell)
@@ -74,7 +74,7 @@ spec fn Cell.is_from(self, spot: Spot, fitter: Fitter) -> Bool {
       identical(@readings[i], Reading(estimate, spot.dwell))
     }
     and (@quality is :good)
-      == quality.is_explained(spot.spectrum.map(count => F64(count)), fit.expected)
+      == quality.is_explained(spot.spectrum.map(count => F64(count)), fit.expected, fit.background)
 }
 
 pub fn Scan.finish(edit self) { @rows.finish() }
