@@ -163,6 +163,39 @@ test "any counts give finite estimates that aren't negative" (
   }
 }
 
+// Empty channels beside full ones make the most rounding, and lone counts the smallest errors.
+test "no mix of empty and full channels makes an error of less than one count" (seed: u64) {
+  var rng = random.new(seed), references = References()
+  channels = rng.between(16, 100)
+  spectra = List.filled_by(rng.between(2, 8), _ => {
+    var spectrum = List.filled(channels, u32(0))
+    for _ in 0..=rng.below(1 << rng.below(8)) {
+      spectrum[rng.below(channels)] = if rng.chance(0.5) { 1 } else { u32.max_value() }
+    }
+
+    spectrum
+  })
+
+  for i, spectrum in spectra[1..] { references.add(Reference { name: "E{i}", spectrum }) }
+  fitting = Fitter(references) catch :indistinct_references(_) { return }
+  for estimate in fitting.fit(spectra[0]).estimates { expect estimate.error > 0.999 }
+}
+
+test "a reference has to be about 1% unlike the others" {
+  var references = references_for([:iron])
+  copper = each(9e3, 16e3)  // The background can mimic part of copper's peaks.
+  references.add(Reference {
+    name: "rust",
+    spectrum: noiseless(means([(:iron, 1e6), (:copper, copper)])),
+  })
+
+  if copper < 1e4 {
+    expect Fitter(references) fails :indistinct_references(["iron", "rust"])
+  } else {
+    expect Fitter(references) succeeds
+  }
+}
+
 test "a reference that is a blend of others is refused along with them" {
   var references = references_for([:iron, :copper, :lead])
   references.add(Reference {

@@ -43,6 +43,13 @@ test "a line that isn't a command closes the connection" with scenarios {
   })
 }
 
+test "a line may have 90,368 bytes" with scenarios {
+  with_server(() => {
+    expect send("a", "{lead.trim().pad_end(90_368)}\n") == "ok\n"
+    expect_last_words("b", "{lead.trim().pad_end(90_369)}\n", "bye too_long\n")
+  })
+}
+
 test "a row is sent as soon as the probe has passed it" with scenarios {
   with_server(() => {
     expect send("a", "{lead}scan 2 3 right\n{spot(0, 1)}") == "ok\nok\n"
