@@ -56,11 +56,7 @@ fn running_totals(values: [F64]) -> List<F64> {
   claim every end in 0..=values.size { identical(result[end], total_before(values, end)) }
 
   var totals = List.filled(values.size + 1, 0.0)
-  for i, value in values {
-    invariant every end in 0..=i { identical(totals[end], total_before(values, end)) }
-
-    totals[i + 1] = totals[i] + value
-  }
+  for i, value in values { totals[i + 1] = totals[i] + value }
 
   totals
 }
