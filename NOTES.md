@@ -9,6 +9,9 @@
 - **When do the references explain a spot poorly?** Here, when some run of channels is off by more
   than five standard deviations plus 5% of its counts above the background. A run has 1, 2, 4, 8,
   16, 32 or 64 channels. The lab should try both thresholds on real scans.
+- **Should the noise limit allow for more than counting noise?** Here it doesn't, so rule 6 can
+  still fail in a good spot: when an edge in the background mimics a peak, or when a bright
+  element's reference is slightly off. A higher limit would hide faint pigment too.
 - **What is a strength measured in?** Here, counts per second. A concentration would need a
   calibration that the brief doesn't give.
 

@@ -75,22 +75,37 @@ references of 2,048 channels, and 25 ms at the largest size.
 - Give every sharp peak a reference, including the tube's own scattered lines, and leave out
   channels that hold electronic noise. Otherwise every spot is marked poor.
 - A very bright background with a sharp edge has the same effect, so leave out the channels at the
-  edge.
-- Use clean references. Any background in one counts toward that element's strength.
+  edge. Now and then an edge looks so like a peak that it passes for an element in a good spot.
+- Use clean references. Any background in one counts toward that element's strength. A bright
+  element whose reference is off by a percent or two can pass for a trace of one that overlaps it.
 - `scan` is refused if a reference can't be told from the background or a blend of the others.
 
 ## What's checked
-**Proved:**
-- No strength is negative, and each is the fitted counts divided by the spot's time.
-- An element is undetected if its fitted counts are below three standard errors, and has a strength
-  if they're above.
-- Cells follow the probe's back-and-forth path from its corner, and no spot has two of them.
-- Each step of gathering rows is exact. A spot is accepted just when it's on the grid and ahead of
-  the last one. Rows are handed over in order, as soon as the probe has passed them. Each cell then
-  holds its own spot's result, or is blank if that spot never came.
+**Proved,** starting from the parsed commands and from whatever the fit returns:
+- Each strength is positive, and is the fitted counts divided by the spot's own time.
+- An element is undetected just when its fitted counts are at most three standard errors.
+- A spot is poor just when one of its runs of channels is further from the fit than NOTES.md allows.
+  The proof takes each run's counts from running totals. That their rounding is harmless is tested.
+- Cells follow the probe's back-and-forth path from its corner, and each spot has exactly one.
+- A spot is accepted just when it has the references' channels, is on the grid and is ahead of the
+  last one. It then fills its own cell and no other. A refused spot leaves the scan open and
+  unchanged, so it may be sent again.
+- A row has a line for each reference, under that reference's name, and then a line of marks. Each
+  word is from its own cell's spot, or is `-` if that spot never came.
+- As long as sending works, every row is sent once, in order, as soon as the probe has passed it.
+  Only `end` brings `done`, and only after the last row.
 
-**Checked on every spot:** the fitted counts and their errors are finite and not negative.
+**Checked on every spot:** the fitted counts are finite and not negative, and their errors are
+finite and at least half a count.
 
-**Only tested:** the fit itself (removing the background, separating overlaps and the size of the
-errors), marking poor spots, parsing, printing, and the code that connects these parts. The tests
-use simulated spectra with counting noise. Nothing has been tried on a real scanner's data.
+**Only tested:**
+- The fit: removing the background, separating overlaps, keeping the references' order, and the size
+  of the errors. It's compared with the truth for drawn blends of up to 10 elements, with drawn
+  backgrounds and peak widths, on 16 to 8,192 channels.
+- That a spot is poor when a bright edge has made its strengths wrong. The test allows 1 in 100 such
+  spots to go unmarked.
+- Printing a strength to four digits, from 10⁻⁴ to 10³⁰, and the words `nd`, `good` and `poor`.
+- Parsing, the other replies, and getting the lines to the client with nothing added. Drawn
+  conversations are compared with a model, and fixed ones run over the network.
+
+The tests use simulated spectra with counting noise. Nothing has been tried on a real scanner's data.
