@@ -1,6 +1,7 @@
 import random
 import ./detector { Element, means, noiseless, noisy, references_for }
 import ./fit { Fitter }
+import ./references { Reference, References }
 
 expect Reading(Estimate { counts: each(0.0, 29.9, 30.0), error: 10.0 }, 0.5) == :undetected
 expect Reading(Estimate { counts: 31.0, error: 10.0 }, 0.5) == :strength(62.0)
@@ -81,4 +82,16 @@ test "absent elements are rarely detected, even under lead, and a faint one is" 
   }
 
   expect false_detections < 6
+}
+
+// With no background, 60 counts scatter by about 8, however many channels they fall in.
+test "a faint element is detected however finely the detector divides its peaks" {
+  split = each(1, 4, 16)
+  lead = means([(:lead, 1.0 / F64(split))]).flat_map(mean => List.filled(split, mean))
+  var references = References(), rng = random.new(6)
+  references.add(Reference { name: "lead", spectrum: noiseless(lead.map(mean => 1e9 * mean)) })
+  fitter = Fitter(references)
+  for _ in 0..50 {
+    expect read_all(fitter, noisy(edit rng, lead.map(mean => 60.0 * mean)), 1.0) is [:strength(_)]
+  }
 }
