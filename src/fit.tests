@@ -119,6 +119,31 @@ test "each drawn element's standard error is the scatter of its own estimates" {
   }
 }
 
+// A quick scan leaves most channels empty. The blend is as faint as it can be with no element ever
+// held at zero. So few counts give each fit a rough error, so the fits' errors are averaged.
+test "in faint spots too, each drawn element's standard error is the scatter of its estimates" {
+  set_time_limit(120s)
+  (fewest, most) = each((2000, 8192), (200, 2000), (16, 200))
+  var rng = random.new(fewest + each(0..4))
+  lab = draw_lab(edit rng, rng.between(fewest, most))
+  background = lab.draw_background(edit rng, draw_scale(edit rng, 0.001, 3.0))
+  var truth = lab.shapes.map(_ => 40.0), fits = List<Fit>()
+  while fits.size < 200 {
+    fit = lab.fitter.fit(noisy(edit rng, lab.means(truth, background)))
+    if fit.estimates.find_where(estimate => estimate.counts == 0.0) is some(held) {
+      truth[held] *= 2.0
+      fits.clear()
+    } else {
+      fits.push(fit)
+    }
+  }
+
+  for i, counts in truth {
+    error = (math.sum_of(fits, fit => fit.estimates[i].error.powi(2)) / F64(fits.size)).sqrt()
+    expect_standard_scatter(fits.map(fit => (fit.estimates[i].counts - counts) / error))
+  }
+}
+
 test "a large peak with no reference doesn't disturb the others" {
   spot = means([(:iron, 30_000.0), (:copper, 500_000.0)], background: 200.0)
   fit = Fitter(references_for([:iron])).fit(noiseless(spot))

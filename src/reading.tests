@@ -1,6 +1,7 @@
 import random
 import ./detector { Element, means, noiseless, noisy, references_for }
 import ./fit { Fitter }
+import ./labs { draw_lab, draw_scale }
 import ./references { Reference, References }
 
 expect Reading(Estimate { counts: each(0.0, 29.9, 30.0), error: 10.0 }, 0.5) == :undetected
@@ -94,4 +95,25 @@ test "a faint element is detected however finely the detector divides its peaks"
   for _ in 0..50 {
     expect read_all(fitter, noisy(edit rng, lead.map(mean => 60.0 * mean)), 1.0) is [:strength(_)]
   }
+}
+
+// At one in 700, 6,000 chances would give 20 false detections about once in 1,500 tries.
+test "in drawn faint spots, stray counts rarely pass for an absent element" {
+  set_time_limit(120s)
+  (fewest, most) = each((16, 200), (200, 2000))
+  var rng = random.new(fewest), absent = 0, false_detections = 0
+  while absent < 6000 {
+    lab = draw_lab(edit rng, rng.between(fewest, most))
+    for _ in 0..20 {
+      truth =
+        lab.shapes.map(_ => if rng.chance(0.7) { 0.0 } else { draw_scale(edit rng, 3.0, 1e3) })
+      background = lab.draw_background(edit rng, draw_scale(edit rng, 0.001, 3.0))
+      for i, reading in read_all(lab.fitter, noisy(edit rng, lab.means(truth, background)), 1.0) {
+        if truth[i] == 0.0 { absent += 1 }
+        if truth[i] == 0.0 and reading is :strength(_) { false_detections += 1 }
+      }
+    }
+  }
+
+  expect false_detections < 20
 }
