@@ -26,6 +26,7 @@
 
 ## Other rules
 - A strength has four significant digits, or more if it's 10,000 or over. It has no exponent.
+- A standard error is at least three counts, so nine fitted counts or fewer are always `nd`.
 - A spot that was refused may be sent again, until a later one is accepted. An accepted spot can't
   be replaced.
 - Nothing is saved. If a connection ends before `end`, its unfinished row is lost.

@@ -69,7 +69,7 @@ says `bye` and `full`, `idle`, `too_long` or `shutting_down`.
 There can be 64 references, with names of up to 64 bytes. All spectra on a connection have the same
 16 to 8,192 channels, and a count is a whole number below 2³². A grid has up to 10,000 columns and
 10,000 rows, and a spot lasts from a microsecond to an hour. A spot takes about 2 ms with 12
-references of 2,048 channels, and 25 ms at the largest size.
+references of 2,048 channels, and 30 ms at the largest size.
 
 ## Getting good maps
 - Give every sharp peak a reference, including the tube's own scattered lines, and leave out
@@ -96,12 +96,12 @@ references of 2,048 channels, and 25 ms at the largest size.
   Only `end` brings `done`, and only after the last row.
 
 **Checked on every spot:** the fitted counts are finite and not negative, and their errors are
-finite and at least half a count.
+finite.
 
 **Only tested:**
 - The fit: removing the background, separating overlaps, keeping the references' order, and the size
   of the errors. It's compared with the truth for drawn blends of up to 10 elements, with drawn
-  backgrounds and peak widths, on 16 to 8,192 channels.
+  backgrounds and peak widths, on 16 to 8,192 channels, from very bright spots to nearly empty ones.
 - That a spot is poor when a bright edge has made its strengths wrong. The test allows 1 in 100 such
   spots to go unmarked.
 - Printing a strength to four digits, from 10⁻⁴ to 10³⁰, and the words `nd`, `good` and `poor`.

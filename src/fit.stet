@@ -20,8 +20,11 @@ const min_distinct_share = 0.01
 
 type Amount = F64 where 0.0 <= it < F64.infinity()
 
-// No channel is known to better than one count, so neither is an element, apart from rounding.
-type StandardError = F64 where 0.5 <= it < F64.infinity()
+// A handful of counts says too little about its own scatter. This is the error of nine counts on
+// their own, and no fewer can be three errors from zero.
+const min_error = 3.0
+
+type StandardError = F64 where min_error <= it < F64.infinity()
 
 // The counts that came from one element, and their standard error.
 pub data Estimate { counts: Amount, error: StandardError }
@@ -79,21 +82,34 @@ pub fn Fitter.fit(self, spectrum: Spectrum) -> Fit {
   // A count's variance is its expected value. The count itself is only a first guess at that,
   // since it would favor the channels that happened to come out low.
   counts = spectrum.map(count => F64(count))
-  var fit = @fit_with_variances(counts, counts)
+  var variances = counts
   for _ in 0..refits {
-    variances = List.filled_by(@channels, channel => {
-      expected = fit.expected[channel]
-      max(expected, ((counts[channel] - expected) / outlier_deviations).powi(2))
+    expected = @blend(counts, variances).expected
+    variances = List.filled_by(@channels, i => {
+      max(expected[i], ((counts[i] - expected[i]) / outlier_deviations).powi(2))
     })
-
-    fit = @fit_with_variances(counts, variances)
   }
 
-  fit
+  @fit_with_variances(counts, variances)
 }
 
 fn Fitter.fit_with_variances(self, counts: [F64], variances: [F64]) -> Fit {
-  // No channel is known to better than one count, even an empty one.
+  blend = @blend(counts, variances)
+  var background = blend.expected
+  for i, amount in blend.amounts { subtract(edit background, amount, @shapes[i]) }
+
+  errors = blend.standard_errors(variances)
+  estimates =
+    List.filled_by(@shapes.size, i => Estimate { counts: blend.amounts[i], error: errors[i] })
+  Fit { estimates, expected: blend.expected, background }
+}
+
+// One round of a fit. `peaks` are the weighted shapes without their background, and `gram` has
+// their dot products.
+type Blend { amounts: List<F64>, expected: List<F64>, peaks: List<List<F64>>, gram: Matrix }
+
+fn Fitter.blend(self, counts: [F64], variances: [F64]) -> Blend {
+  // A channel is weighted as if its variance were at least one, or empty ones would rule the fit.
   scales = variances.map(variance => 1.0 / max(variance, 1.0).sqrt())
   remover = @background.remover(scales)
   peaks = @shapes.map(shape => remover.remove(multiply(shape, scales)))
@@ -104,17 +120,25 @@ fn Fitter.fit_with_variances(self, counts: [F64], variances: [F64]) -> Fit {
   for i, amount in amounts { subtract(edit residue, amount, peaks[i]) }
 
   expected = List.filled_by(@channels, i => counts[i] - residue[i] / scales[i])
-  var background = expected
-  for i, amount in amounts { subtract(edit background, amount, @shapes[i]) }
+  Blend { amounts, expected, peaks, gram }
+}
 
-  // The inverse allows for overlap: the more that other references can mimic one, the larger its
-  // error is.
-  errors = Cholesky(gram).inverse_diagonal().map(variance => variance.sqrt())
-  Fit {
-    estimates: List.filled_by(amounts.size, i => Estimate { counts: amounts[i], error: errors[i] }),
-    expected,
-    background,
-  }
+simd fn Blend.standard_errors(self, variances: [F64]) -> List<F64> {
+  // A nearly empty channel was weighted as if it had this much more variance than it has.
+  excess = variances.map(variance => max(1.0 - variance, 0.0))
+  factor = Cholesky(@gram)
+  List.filled_by(@peaks.size, i => {
+    // The inverse allows for overlap: the more that other references can mimic one, the larger its
+    // error is.
+    inverse = factor.solve(List.filled_by(@peaks.size, j => if i == j { 1.0 } else { 0.0 }))
+
+    // How far one weighted count in each channel moves the estimate, apart from its sign.
+    var pull = List.filled(variances.size, 0.0)
+    for j, peak in @peaks { subtract(edit pull, inverse[j], peak) }
+
+    variance = inverse[i] - math.dot(multiply(pull, pull), excess)
+    max(variance, min_error * min_error).sqrt()
+  })
 }
 
 simd fn gram_matrix(vectors: List<List<F64>>) -> Matrix {
