@@ -48,10 +48,12 @@ pub fn Session.handle<E>(edit self, line: [u8], send: fn(Str) fails E) -> Next f
     }
   }
 
-  // Only `end` closes a scan, and `done` follows the grid's last row.
+  // Only `end` closes a scan or brings `done`, which follows the grid's last row.
   claim if old @scan is not none { (@scan is none) == (command.parse(line) returns :end) }
   claim before send_done(_) {
-    old @scan is some(earlier) and rows_sent(earlier) == earlier.rows.grid.rows
+    command.parse(line) returns :end
+      and old @scan is some(earlier)
+      and rows_sent(earlier) == earlier.rows.grid.rows
   }
 
   @line_number += 1
