@@ -86,6 +86,8 @@ references of 2,048 channels, and 30 ms at the largest size.
 - An element is undetected just when its fitted counts are at most three standard errors.
 - A spot is poor just when one of its runs of channels is further from the fit than NOTES.md allows.
   The proof takes each run's counts from running totals. That their rounding is harmless is tested.
+- A valid reference is added after the earlier ones, and nothing else changes them. If the fit
+  accepts them, `scan` opens an empty scan on the grid that was asked for.
 - Cells follow the probe's back-and-forth path from its corner, and each spot has exactly one.
 - A spot is accepted just when it has the references' channels, is on the grid and is ahead of the
   last one. It then fills its own cell and no other. A refused spot leaves the scan open and
@@ -99,9 +101,10 @@ references of 2,048 channels, and 30 ms at the largest size.
 finite.
 
 **Only tested:**
-- The fit: removing the background, separating overlaps, keeping the references' order, and the size
-  of the errors. It's compared with the truth for drawn blends of up to 10 elements, with drawn
-  backgrounds and peak widths, on 16 to 8,192 channels, from very bright spots to nearly empty ones.
+- The fit: which references it accepts, removing the background, separating overlaps, keeping the
+  references' order, and the size of the errors. It's compared with the truth for drawn blends of up
+  to 10 elements, with drawn backgrounds and peak widths, on 16 to 8,192 channels, from very bright
+  spots to nearly empty ones.
 - That a spot is poor when a bright edge has made its strengths wrong. The test allows 1 in 100 such
   spots to go unmarked.
 - Printing a strength to four digits, from 10⁻⁴ to 10³⁰, and the words `nd`, `good` and `poor`.

@@ -13,6 +13,9 @@ pub type References { pub readonly all: List<Reference> = [] }
 pub fn References.new() -> References { References {} }
 
 pub fn References.add(edit self, take reference: Reference) {
+  claim succeeds == (old self).accepts(old reference)
+  claim if succeeds { @adds(old self, old reference) } else { identical(self, old self) }
+
   if @all.size == max_references { fail Refusal.too_many_references(max_references) }
   if @all.any(other => other.name == reference.name) { fail Refusal.duplicate_name }
   if reference.spectrum.all(count => count == 0) { fail Refusal.empty_reference }
@@ -21,4 +24,17 @@ pub fn References.add(edit self, take reference: Reference) {
   }
 
   @all.push(reference)
+}
+
+pub spec fn References.accepts(self, reference: Reference) -> Bool {
+  @all.size < 64 and reference.spectrum.any(count => count > 0) and every other in @all {
+    other.name != reference.name and other.spectrum.size == reference.spectrum.size
+  }
+}
+
+// Whether these are the earlier references, in their order, and then just this one.
+pub spec fn References.adds(self, earlier: References, reference: Reference) -> Bool {
+  @all.size == earlier.all.size + 1
+    and identical(@all[earlier.all.size], reference)
+    and every i, other in earlier.all { identical(@all[i], other) }
 }

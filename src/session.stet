@@ -12,9 +12,22 @@ pub type Session { references: References, scan: Scan? = none, line_number: Int 
 pub fn Session.new() -> Session { Session { references: References() } }
 
 pub fn Session.handle<E>(edit self, line: [u8], send: fn(Str) fails E) -> Next fails E {
-  // A scan starts empty, on the grid that was asked for.
-  claim if old @scan is none and command.parse(line) returns :scan(grid) and @scan is some(open) {
-    open.is_new(grid)
+  // A valid reference goes after the others, and nothing else changes them.
+  claim if old @scan is none
+      and command.parse(line) returns :reference(reference)
+      and (old @references).accepts(reference) {
+    @references.adds(old @references, reference)
+  } else {
+    identical(@references, old @references)
+  }
+
+  // A scan opens if the references allow it. It starts empty, on the grid that was asked for.
+  claim if old @scan is none and command.parse(line) returns :scan(grid) {
+    if Scan(old @references, grid) succeeds {
+      @scan is some(open) and open.is_new(grid)
+    } else {
+      @scan is none
+    }
   }
 
   // A valid spot is added to the scan. Any other leaves it as it was, and so may be sent again.
@@ -27,9 +40,7 @@ pub fn Session.handle<E>(edit self, line: [u8], send: fn(Str) fails E) -> Next f
       }
   }
 
-  claim if command.parse(line) fails _ {
-    identical(@scan, old @scan) and identical(@references, old @references)
-  }
+  claim if command.parse(line) fails _ { identical(@scan, old @scan) }
 
   claim if succeeds and old @scan is not none and command.is_spot(line) { result is :go_on }
 
