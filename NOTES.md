@@ -11,7 +11,14 @@
   16, 32 or 64 channels. The lab should try both thresholds on real scans.
 - **Should the noise limit allow for more than counting noise?** Here it doesn't, so rule 6 can
   still fail in a good spot: when an edge in the background mimics a peak, or when a bright
-  element's reference is slightly off. A higher limit would hide faint pigment too.
+  element's reference is slightly off or has few counts. A higher limit would hide faint pigment too.
+- **Should the server remove the background from references too?** Here it doesn't, so one that is
+  half background doubles its element's strengths, in good spots. Removing it would need a rule for
+  where a peak's tail ends.
+- **Should a strong peak be marked when two references could each explain it?** Here both are `nd`
+  and the spot is good, until there are enough counts to tell them apart.
+- **Should a blank line be ignored?** Here it's a `bad_command`, which closes the connection and
+  loses the unfinished row.
 - **What is a strength measured in?** Here, counts per second. A concentration would need a
   calibration that the brief doesn't give.
 
@@ -29,6 +36,7 @@
 - A standard error is at least three counts, so nine fitted counts or fewer are always `nd`.
 - A spot that was refused may be sent again, until a later one is accepted. An accepted spot can't
   be replaced.
+- A line ends in LF or CR LF. A last line with neither is dropped without a reply, even if it's `end`.
 - Nothing is saved. If a connection ends before `end`, its unfinished row is lost.
 - A client may be silent for two hours between lines, but must finish a line within a minute, and
   mustn't leave its replies unread for that long. A line may have 90,368 bytes.

@@ -78,7 +78,9 @@ references of 2,048 channels, and 30 ms at the largest size.
   edge. Now and then an edge looks so like a peak that it passes for an element in a good spot.
 - Use clean references. Any background in one counts toward that element's strength. A bright
   element whose reference is off by a percent or two can pass for a trace of one that overlaps it.
+  Counting noise is such a flaw, so give a reference more counts than its element has at any spot.
 - `scan` is refused if a reference can't be told from the background or a blend of the others.
+  Two references that are only just distinct can both be `nd` where one of them is plainly there.
 
 ## What's checked
 **Proved,** starting from the parsed commands and from whatever the fit returns:
