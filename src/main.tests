@@ -9,6 +9,12 @@ fn spot(number: Int, coats: Int) -> Text {
   "spot {number} 1 10 10 10 {side} {10 + 200 * coats} {side}{" 10".repeat(10)}\n"
 }
 
+// Lead's two peaks, with 800 counts between them, on a flat background.
+fn two_peaks(background: Int) -> Text {
+  peaks = [0, 0, 100, 200, 100, 0, 0, 0, 0, 100, 200, 100, 0, 0, 0, 0]
+  peaks.map(count => "{count + background}").join(" ")
+}
+
 fn with_server(scenario: fn()) {
   scenarios.run(main, settings: ["--listen", "127.0.0.1:8090"], scenario)
 }
@@ -40,6 +46,30 @@ test "a line that isn't a command closes the connection" with scenarios {
   with_server(() => {
     expect_last_words("a", "hello\n{lead}", "error 1 bad_command: that isn't a command\n")
     expect_last_words("b", "1 ".repeat(50_000), "bye too_long\n")
+  })
+}
+
+test "blank lines get no reply and lose no row, but count as lines" with scenarios {
+  with_server(() => {
+    counts = two_peaks(background: 20)
+    opening = "\nreference Pb {two_peaks(background: 0)}\nscan 2 1 left\n"
+    expect send("a", "{opening}spot 0 1 {counts}\n\n \t\r\n") == "ok\nok\n"
+    expect send("a", "spot 0 1 {counts}\nspot 1 1 {counts}\nend\n").lines() == [
+      "error 7 out_of_order: the probe has passed spot 0",
+      "row 0 Pb 800.0 800.0",
+      "fit 0 good good",
+      "done",
+    ]
+  })
+}
+
+test "after a blank line, one that isn't a command still closes the connection" with scenarios {
+  with_server(() => {
+    expect_last_words(
+      "a",
+      "reference Pb {two_peaks(background: 0)}\nscan 2 1 left\n\nhello\n",
+      "ok\nok\nerror 4 bad_command: that isn't a command\n",
+    )
   })
 }
 
