@@ -1,4 +1,5 @@
 // These tests run the real main on a simulated network and clock.
+import random { Rng }
 import server/scenarios { checkpoint, send_sigterm, write_bytes }
 
 const lead = "reference Pb 0 0 0 1 2 1 0 0 0 0 0 0 0 0 0 0\n"
@@ -70,6 +71,44 @@ test "after a blank line, one that isn't a command still closes the connection" 
       "reference Pb {two_peaks(background: 0)}\nscan 2 1 left\n\nhello\n",
       "ok\nok\nerror 4 bad_command: that isn't a command\n",
     )
+  })
+}
+
+fn draw_blank_line(edit rng: Rng) -> Text {
+  spaces = List.filled_by(rng.below(4), _ => [" ", "\t", "\r"][rng.below(3)])
+  "{spaces.join("")}\n"
+}
+
+// Two scans with skipped and refused spots. Somewhere among them is a line that isn't a command.
+fn draw_conversation(edit rng: Rng) -> List<Text> {
+  var lines: List<Text> = [lead]
+  for _ in 0..2 {
+    lines.push("scan 2 3 left\n")
+    for number in 0..rng.below(7) { lines.push(spot(number + rng.below(3), rng.below(3))) }
+    lines.push("end\n")
+  }
+
+  lines.insert(rng.between(0, lines.size), " hello\n")
+  lines
+}
+
+test "blank lines anywhere change no reply but for an error's line number" (seed: u64)
+    with scenarios {
+  with_server(() => {
+    var rng = random.new(seed), blanks = 0
+    for i, line in draw_conversation(edit rng) {
+      before = List.filled_by(rng.below(3), _ => draw_blank_line(edit rng))
+      after = List.filled_by(rng.below(3), _ => draw_blank_line(edit rng))
+      plain = write_bytes("plain", line, 1s)
+      spaced = write_bytes("spaced", "{before.join("")}{line}{after.join("")}", 1s)
+
+      number = i + 1 + blanks + before.size
+      expect spaced.bytes().utf8_lossy()
+        == plain.bytes().utf8_lossy().replace("error {i + 1} ", "error {number} ")
+      expect spaced.is_closed() == plain.is_closed()
+      if plain.is_closed() { break }
+      blanks += before.size + after.size
+    }
   })
 }
 

@@ -12,6 +12,13 @@ pub type Session { references: References, scan: Scan? = none, line_number: Int 
 pub fn Session.new() -> Session { Session { references: References() } }
 
 pub fn Session.handle<E>(edit self, line: [u8], send: fn(Str) fails E) -> Next fails E {
+  // A line with no words is only counted. It can't fail, as it could if it sent a reply.
+  claim if line.words().list().is_empty() {
+    succeeds
+      and result is :go_on
+      and identical(self, Session { ..old self, line_number: old @line_number + 1 })
+  }
+
   // A valid reference goes after the others, and nothing else changes them.
   claim if old @scan is none
       and command.parse(line) returns :reference(reference)
