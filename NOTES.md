@@ -17,8 +17,6 @@
   where a peak's tail ends.
 - **Should a strong peak be marked when two references could each explain it?** Here both are `nd`
   and the spot is good, until there are enough counts to tell them apart.
-- **Should a blank line be ignored?** Here it's a `bad_command`, which closes the connection and
-  loses the unfinished row.
 - **What is a strength measured in?** Here, counts per second. A concentration would need a
   calibration that the brief doesn't give.
 

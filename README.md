@@ -66,6 +66,8 @@ A refused line gets `error LINE CODE: explanation`. A refused spot stays blank a
 on, but any other error closes the connection. When the server hangs up for reasons of its own, it
 says `bye` and `full`, `idle`, `too_long` or `shutting_down`.
 
+A line with no words is ignored. It gets no reply, but counts in the line numbers of later errors.
+
 There can be 64 references, with names of up to 64 bytes. All spectra on a connection have the same
 16 to 8,192 channels, and a count is a whole number below 2³². A grid has up to 10,000 columns and
 10,000 rows, and a spot lasts from a microsecond to an hour. A spot takes about 2 ms with 12
@@ -98,6 +100,7 @@ references of 2,048 channels, and 30 ms at the largest size.
   word is from its own cell's spot, or is `-` if that spot never came.
 - As long as sending works, every row is sent once, in order, as soon as the probe has passed it.
   Only `end` brings `done`, and only after the last row.
+- A line with no words leaves the connection open, and changes nothing but the count of lines.
 
 **Checked on every spot:** the fitted counts are finite and not negative, and their errors are
 finite.

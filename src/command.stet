@@ -11,7 +11,7 @@ const max_name_size = 64
 // A count has up to ten digits and a space. The rest is room for the words before the counts.
 pub const max_line_size = 11 * max_channels + 256
 
-pub type Command = reference(Reference) | scan(Grid) | spot(Spot) | end
+pub type Command = reference(Reference) | scan(Grid) | spot(Spot) | end | blank
 
 pub fn parse(line: [u8]) -> Command {
   words = line.words().list()
@@ -20,6 +20,7 @@ pub fn parse(line: [u8]) -> Command {
     ["scan", ..] => :scan(parse_grid(words[1..]) else fail Refusal.bad_grid)
     ["spot", ..] => :spot(parse_spot(words[1..]))
     ["end"] => :end
+    [] => :blank
     else => fail Refusal.bad_command
   }
 }

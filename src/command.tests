@@ -42,5 +42,6 @@ test "a time is from a microsecond to an hour" {
 
 expect parse("end") == :end
 expect parse("end now") fails :bad_command
-expect parse("") fails :bad_command
+expect parse("") == :blank
+expect parse(" \t\r") == :blank
 expect parse("reference") fails :bad_command

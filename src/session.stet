@@ -109,6 +109,7 @@ fn Session.run<E>(edit self, take given: Command, send: fn(Str) fails E) fails E
       scan.send_rows(send)
       send_done(send)
     }
+    :blank => {}
   }
 }
 

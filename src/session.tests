@@ -169,7 +169,7 @@ test "during a scan, any refusal but a spot's closes the connection" {
     ("reference copper 1", "bad_spectrum"),
     ("scan 0 0 left", "bad_grid"),
     ("spots 0 1", "bad_command"),
-    ("", "bad_command"),
+    (" .", "bad_command"),
   )
   client.expect_refusal(line, code, :close)
 }
