@@ -61,3 +61,10 @@ pub fn references_for(elements: [Element]) -> References {
 
   references
 }
+
+// The references are named E0, E1 and so on.
+pub fn references_of(spectra: [Spectrum]) -> References {
+  var references = References()
+  for i, spectrum in spectra { references.add(Reference { name: "E{i}", spectrum }) }
+  references
+}

@@ -1,8 +1,9 @@
 import random
-import ./detector { Element, means, noiseless, noisy, references_for }
+import ./detector { Element, means, noiseless, noisy, references_for, references_of }
 import ./labs { draw_lab, draw_scale }
 import ./quality
 import ./references { Reference }
+import ./tube { Sample, add, hump }
 
 const blend: List<(Element, F64)> = [(:iron, 30_000.0), (:arsenic, 5000.0), (:lead, 200_000.0)]
 const blend_counts = [30_000.0, 0.0, 0.0, 5000.0, 200_000.0]
@@ -43,6 +44,20 @@ test "a reference's brightness doesn't matter" {
   references = each(dim, references_for([:lead]))
   fit = Fitter(references).fit(noiseless(means([(:lead, 50_000.0)], background: 100.0)))
   expect (fit.estimates[0].counts - 50_000.0).abs() < 10.0
+}
+
+test "references that are half a tube's background give the true counts" {
+  set_time_limit(120s)
+  paint = [(Sample.calcium, 20_000.0), (:iron, 8000.0), (:lead, 5000.0)]
+  var rng = random.new(7), spot = hump(each(0.0, 30_000.0))
+  for (sample, counts) in paint { spot = add(spot, sample.peaks(counts)) }
+  measured = paint.map(((sample, _)) => noisy(edit rng, add(sample.peaks(5e5), hump(5e5))))
+  fitting = Fitter(references_of(measured))
+  fits = List.filled_by(200, _ => fitting.fit(noisy(edit rng, spot)))
+  for i, (_, counts) in paint {
+    mean = math.sum_of(fits, fit => fit.estimates[i].counts) / 200.0
+    expect (mean / counts - 1.0).abs() < 0.02
+  }
 }
 
 test "estimates scatter around the truth by their standard errors" {
@@ -160,14 +175,14 @@ test "a steep background doesn't pass for an element" {
     references.add(Reference { name, spectrum: spectrum + List.filled(1536, u32(0)) })
   }
 
-  tube = List.filled_by(2048, channel => {
+  steep = List.filled_by(2048, channel => {
     energy = (F64(channel) + 0.5) * 0.03
     200.0 * max(50.0 - energy, 0.0) / energy * (-(5.0 / energy).powi(3)).exp()
   })
 
-  fit = Fitter(references).fit(noiseless(tube))
+  fit = Fitter(references).fit(noiseless(steep))
   for Estimate { counts, error } in fit.estimates { expect counts < error / 5.0 }
-  for channel, mean in tube {
+  for channel, mean in steep {
     expect (fit.expected[channel] - mean).abs() < 1.0 + mean.sqrt()
   }
 }

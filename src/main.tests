@@ -132,6 +132,42 @@ test "a row is sent as soon as the probe has passed it" with scenarios {
   })
 }
 
+test "a reference's background adds nothing to a strength" with scenarios {
+  with_server(() => {
+    lines = [
+      "reference Pb {two_peaks(background: each(0, 50, 450))}",
+      "reference As 0 0 2 4 2{" 0".repeat(11)}",
+      "scan 3 1 left",
+      "spot 0 1 {two_peaks(background: 20)}",
+      "spot 1 1 20 20 320 620 320 20 20 20 20 120 220 120 20 20 20 20",
+      "spot 2 1{" 20".repeat(16)}",
+      "end\n",
+    ]
+    expect send("a", lines.join("\n"))
+      == "ok\nok\nok\nrow 0 Pb 800.0 800.0 nd\nrow 0 As nd 800.0 nd\nfit 0 good good good\ndone\n"
+  })
+}
+
+test "a reference's background doesn't hide counts that nothing explains" with scenarios {
+  with_server(() => {
+    thousands = [100, 100, 125, 150, 125, 100, 100, 100, 100, 125, 150, 125, 100, 104, 100, 100]
+    reference = "reference Pb {two_peaks(background: each(0, 450))}\n"
+    expect send("a", "{reference}scan 1 1 left\n") == "ok\nok\n"
+    expect send("a", "spot 0 1{thousands.map(count => " {count}000").join("")}\n").lines()[1]
+      == "fit 0 poor"
+  })
+}
+
+test "a reference that is all background is refused by name" with scenarios {
+  with_server(() => {
+    expect_last_words(
+      "a",
+      "reference Pb {two_peaks(background: 0)}\nreference Wall{" 20".repeat(16)}\nscan 1 1 left\n",
+      "ok\nok\nerror 3 indistinct_references: too like the other references or the background: Wall\n",
+    )
+  })
+}
+
 test "scans that run at the same time each get their own map" with scenarios {
   with_server(() => {
     simulate(only: [], () => {

@@ -1,0 +1,62 @@
+// A simulated X-ray tube and a detector of 2,048 channels over 40 keV, for tests of references
+// that were measured on a background.
+import math
+
+const channels = 2048
+
+// A peak's energy and its width at half height, in keV, and its share of the counts.
+data Line { energy: F64, share: F64, width: F64 = 0.156 }
+
+pub type Sample = calcium | iron | lead | barium | wide_scatter | both_scatters
+
+fn Sample.lines(self) -> List<Line> {
+  match self {
+    :calcium => narrow([(3.69, 0.88), (4.01, 0.12)])
+    :iron => narrow([(6.40, 0.88), (7.06, 0.12)])
+    :lead => narrow([(9.18, 0.03), (10.55, 0.52), (12.61, 0.4), (14.76, 0.05)])
+    :barium =>
+      narrow([(3.95, 0.03), (4.47, 0.45), (4.83, 0.35), (5.16, 0.1), (5.53, 0.05), (5.8, 0.02)])
+    :wide_scatter => [Line { energy: 19.0, share: 1.0, width: 1.5 }]
+    :both_scatters => [
+      Line { energy: 19.0, share: 0.7, width: 1.2 },
+      Line { energy: 20.2, share: 0.3 },
+    ]
+  }
+}
+
+fn narrow(lines: [(F64, F64)]) -> List<Line> {
+  lines.map(((energy, share)) => Line { energy, share })
+}
+
+// Returns the mean count in each channel.
+pub fn Sample.peaks(self, counts: F64) -> List<F64> {
+  lines = @lines()
+  spread(counts, energy => {
+    math.sum_of(lines, line => {
+      line.share / line.width * 0.5.pow((2.0 * (energy - line.energy) / line.width).powi(2))
+    })
+  })
+}
+
+// Returns the tube's background. It ends at the tube's voltage, and a filter stops most of what's
+// below `cutoff` keV.
+pub fn hump(counts: F64, kilovolts: F64 = 40.0, cutoff: F64 = 3.0) -> List<F64> {
+  spread(
+    counts,
+    energy => max(kilovolts - energy, 0.0) / energy * (-(cutoff / energy).powi(3)).exp(),
+  )
+}
+
+fn spread(counts: F64, height_at: fn(F64) -> F64) -> List<F64> {
+  with_total(
+    counts,
+    List.filled_by(channels, i => height_at((F64(i) + 0.5) * 40.0 / F64(channels))),
+  )
+}
+
+pub fn with_total(counts: F64, heights: [F64]) -> List<F64> {
+  total = math.sum(heights)
+  heights.map(height => counts * height / total)
+}
+
+pub fn add(a: [F64], b: [F64]) -> List<F64> { List.filled_by(a.size, i => a[i] + b[i]) }
