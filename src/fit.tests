@@ -3,7 +3,7 @@ import ./detector { Element, means, noiseless, noisy, references_for, references
 import ./labs { draw_lab, draw_scale }
 import ./quality
 import ./references { Reference }
-import ./tube { Sample, add, hump }
+import ./tube { Sample, add, hump, with_total }
 
 const blend: List<(Element, F64)> = [(:iron, 30_000.0), (:arsenic, 5000.0), (:lead, 200_000.0)]
 const blend_counts = [30_000.0, 0.0, 0.0, 5000.0, 200_000.0]
@@ -58,6 +58,74 @@ test "references that are half a tube's background give the true counts" {
     mean = math.sum_of(fits, fit => fit.estimates[i].counts) / 200.0
     expect (mean / counts - 1.0).abs() < 0.02
   }
+}
+
+fn noisy_or_not(edit rng: random.Rng, means: [F64]) -> Spectrum {
+  if rng.chance(0.7) { noisy(edit rng, means) } else { noiseless(means) }
+}
+
+// Fits a spot that has a million counts of an element, and returns the share of them that's found.
+fn share_found(reference: Spectrum, shape: [F64]) -> F64 {
+  fit = Fitter(references_of([reference])).fit(noiseless(shape.map(share => 1e6 * share + 100.0)))
+  fit.estimates[0].counts / 1e6
+}
+
+// The spot's mark allows for a share of all that isn't in `fit.background`, so that's checked too.
+test "on drawn tubes, measured references split a spot into its true pigment and background" {
+  set_time_limit(120s)
+  sample = each(Sample.all)
+  var rng = random.new(Int(sample))
+  for _ in 0..40 {
+    (kilovolts, cutoff) = (draw_scale(edit rng, 22.0, 50.0), draw_scale(edit rng, 2.0, 8.0))
+    counts = draw_scale(edit rng, 2e5, 1e9)
+    under = hump(counts * draw_scale(edit rng, 0.01, 1.0), kilovolts, cutoff)
+    fitting = Fitter(references_of([noisy_or_not(edit rng, add(sample.peaks(counts), under))]))
+    spot = noiseless(sample.peaks(2e4).map(mean => mean + 50.0))
+    fit = fitting.fit(spot)
+    expect (fit.estimates[0].counts - 2e4).abs() < 1000.0
+    expect (math.sum(fit.background) - 50.0 * F64(spot.size)).abs() < 1000.0
+    expect quality.judge(spot, fit.expected, fit.background) == :good
+  }
+}
+
+// A strength can be low, since a peak that runs off the spectrum's end looks like background. So do
+// the tails that meet between wide peaks.
+test "no drawn background under a drawn reference passes for more pigment" {
+  set_time_limit(120s)
+  (fewest, most, draws) = each((128, 511, 600), (512, 8192, 100))
+  var rng = random.new(fewest)
+  for _ in 0..draws {
+    lab = draw_lab(edit rng, rng.between(fewest, most))
+    (shape, counts) = (lab.shapes[0], draw_scale(edit rng, 1e6, 1e8))
+    under =
+      with_total(counts * draw_scale(edit rng, 0.01, 10.0), lab.draw_background(edit rng, 1.0))
+    reference = noisy_or_not(edit rng, add(with_total(counts, shape), under))
+    found = share_found(reference, shape) catch :indistinct_references(_) { 0.0 }
+    expect found < 1.02
+
+    edge = lab.channels / 32
+    if math.sum(shape[edge..lab.channels - edge]) > 0.999 { expect found > 0.95 }
+  }
+}
+
+test "a flat background changes nothing, however faint the reference's peaks are" (
+  level: u32,
+  seed: u64,
+) {
+  var rng = random.new(seed)
+  clean = noiseless(means([(:lead, draw_scale(edit rng, 20.0, 1e9))]))
+  top = clean.max() else panic("a spectrum has channels")
+  raised = clean.map(count => count + min(level, u32.max_value() - top))
+  spot = noisy(edit rng, means(blend, background: 100.0))
+  expect Fitter(references_of([raised])).fit(spot) == Fitter(references_of([clean])).fit(spot)
+}
+
+test "a clean reference keeps its counts, even if its peaks are crowded, wide or faint" {
+  var rng = random.new(8)
+  peaks = each(Sample.all).peaks(each(300.0, 1e4, 1e9))
+  reference = each(noiseless(peaks), noisy(edit rng, peaks))
+  fit = Fitter(references_of([reference])).fit(reference)
+  expect (fit.estimates[0].counts / math.sum_of(reference, count => F64(count)) - 1.0).abs() < 1e-6
 }
 
 test "estimates scatter around the truth by their standard errors" {
@@ -254,6 +322,25 @@ test "a reference with no peak is refused" {
   spectrum = each(List.filled(512, u32(7)), noiseless(means([], background: 1e6)))
   references.add(Reference { name: "smooth", spectrum })
   expect Fitter(references) fails :indistinct_references(["smooth"])
+}
+
+// Noise looks like a peak now and then.
+test "drawn references that are all background are refused, with noise or without" {
+  set_time_limit(120s)
+  var rng = random.new(9), accepted = 0
+  for _ in 0..400 {
+    heights = if rng.chance(0.5) {
+      hump(1.0, draw_scale(edit rng, 22.0, 50.0), draw_scale(edit rng, 2.0, 8.0))
+    } else {
+      draw_lab(edit rng, rng.between(128, 1024)).draw_background(edit rng, 1.0)
+    }
+
+    reference = noisy_or_not(edit rng, with_total(draw_scale(edit rng, 5e3, 1e9), heights))
+    _ = Fitter(references_of([reference])) catch :indistinct_references(_) { continue }
+    accepted += 1
+  }
+
+  expect accepted <= 4
 }
 
 expect Fitter(References()) fails :no_references
