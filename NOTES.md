@@ -12,21 +12,19 @@
 - **Should the noise limit allow for more than counting noise?** Here it doesn't, so rule 6 can
   still fail in a good spot: when an edge in the background mimics a peak, or when a bright
   element's reference is slightly off or has few counts. A higher limit would hide faint pigment too.
-- **Should the server remove the background from references too?** Here it doesn't, so one that is
-  half background doubles its element's strengths, in good spots. Removing it would need a rule for
-  where a peak's tail ends.
 - **Should a strong peak be marked when two references could each explain it?** Here both are `nd`
   and the spot is good, until there are enough counts to tell them apart.
 - **What is a strength measured in?** Here, counts per second. A concentration would need a
   calibration that the brief doesn't give.
 
 ## Rules that must always hold
-1. No element's strength is ever negative.
+1. No element's strength is ever negative, whatever the references look like.
 2. A signal below the noise limit is reported as undetected.
 3. Each spot lands in exactly its own grid cell, whichever way the probe was moving.
 4. Skipped spots stay blank.
 5. Every row comes back once, in wall order: top to bottom, and left to right.
-6. Neither the background, an overlapping element nor a longer stay passes for more pigment.
+6. A smooth background, under a spot or under a reference, never passes for more pigment. Nor does
+   an overlapping element or a longer stay.
 7. A spot that the references explain poorly is marked.
 
 ## Other rules
@@ -38,7 +36,15 @@
 - Nothing is saved. If a connection ends before `end`, its unfinished row is lost.
 - A client may be silent for two hours between lines, but must finish a line within a minute, and
   mustn't leave its replies unread for that long. A line may have 90,368 bytes.
-- A reference needs a new name and at least one count. At least 1% of its shape must be unlike the
-  background and the other references.
-- The background is a smooth curve with a piece for about every three peak widths, measured on the
-  references. A hump much wider than that is taken for background, and isn't marked poor.
+- A reference needs a new name and at least one count. At least 1% of its peaks' shape must be
+  unlike the background and the other references.
+- A spot's background is a smooth curve with a piece for about every three peak widths, measured on
+  the references' peaks. A hump much wider than that is taken for background, and isn't marked poor.
+- In a reference, a peak's tails end where they meet the channels beside it. All that's outside the
+  peaks, or under a curve that joins those channels, is background.
+  - Among empty channels, or on an exactly flat floor, every count above the floor is kept. For
+    that, a fifth of the channels must be empty, and no group of peaks may span more than a third of
+    them plus 16. The faintest 64ths of the spectrum count as empty, up to 0.1% of its counts.
+  - On any other background, a peak may span a fifth of the channels plus 8. It must rise above the
+    channels beside it by five times their noise and tilt, or up to 25 times if it's wide, and by
+    more than two counts a channel. Its ends are put where it stands out the most.

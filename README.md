@@ -47,7 +47,7 @@ network. Keep reading replies while you send.
 
 | Command | Meaning | Reply |
 |-|-|-|
-| `reference NAME COUNTS…` | Adds an element's spectrum, for all later scans on this connection. Only its shape matters. | `ok` |
+| `reference NAME COUNTS…` | Adds an element's spectrum, for all later scans on this connection. Only the shape of its peaks matters. | `ok` |
 | `scan COLUMNS ROWS SIDE` | Opens a scan that starts at the top `left` or `right` corner, and turns at the end of each row. | `ok` |
 | `spot NUMBER SECONDS COUNTS…` | Gives one spot's spectrum and live time. Spots are numbered from 0 along the probe's path, and must rise. Leave a number out to skip it. | Any rows that are now complete |
 | `end` | Closes the scan. Spots that haven't come are skipped. | The remaining rows, then `done` |
@@ -57,7 +57,7 @@ at the top, and each line has a word for each cell, from left to right:
 
 | Word | Meaning |
 |-|-|
-| a number | The element's strength, in counts per second |
+| a number | The element's strength: the counts per second in its peaks |
 | `nd` | Not detected: its counts are within three standard errors of zero |
 | `good`, `poor` | How well the references explain the spot. Don't trust a poor spot's strengths. |
 | `-` | The spot was skipped |
@@ -71,18 +71,31 @@ A line with no words is ignored. It gets no reply, but counts in the line number
 There can be 64 references, with names of up to 64 bytes. All spectra on a connection have the same
 16 to 8,192 channels, and a count is a whole number below 2³². A grid has up to 10,000 columns and
 10,000 rows, and a spot lasts from a microsecond to an hour. A spot takes about 2 ms with 12
-references of 2,048 channels, and 30 ms at the largest size.
+references of 2,048 channels, and 30 ms at the largest size. At that size, `scan` can take most of a
+second to find the references' peaks.
 
 ## Getting good maps
 - Give every sharp peak a reference, including the tube's own scattered lines, and leave out
   channels that hold electronic noise. Otherwise every spot is marked poor.
 - A very bright background with a sharp edge has the same effect, so leave out the channels at the
   edge. Now and then an edge looks so like a peak that it passes for an element in a good spot.
-- Use clean references. Any background in one counts toward that element's strength. A bright
-  element whose reference is off by a percent or two can pass for a trace of one that overlaps it.
-  Counting noise is such a flaw, so give a reference more counts than its element has at any spot.
-- `scan` is refused if a reference can't be told from the background or a blend of the others.
-  Two references that are only just distinct can both be `nd` where one of them is plainly there.
+- Send a reference's counts as they were measured. A smooth background under it is removed, by the
+  rule in NOTES.md. With 200,000 counts in its peaks and up to as many under them, that moves a
+  strength by less than 5%, and usually by less than 1%. But a spectrum can't settle where a tail
+  ends, so the rule has limits:
+  - A hump that spans less than a third of the channels plus 16 is taken for a peak, and counts
+    toward the strength. On fewer than about 128 channels, a tube's hump can be that narrow.
+  - On a background, a peak or a crowd of them is partly or wholly lost if it spans more than a
+    fifth of the channels, runs off the spectrum's end or is barely above the noise. The strength
+    then reads low, and bright spots may be marked poor.
+  - Crowded peaks on the hump's steep shoulder, like barium's, can be off by a quarter or more if
+    the reference has only a few thousand counts, or is nine tenths background.
+- A bright element whose reference is off by a percent or two can pass for a trace of one that
+  overlaps it. Counting noise is such a flaw, so give a reference more counts than its element has
+  at any spot.
+- `scan` is refused if a reference has nothing above its background, or can't be told from a spot's
+  background or a blend of the others. Two references that are only just distinct can both be `nd`
+  in a good spot, where one of them is plainly there.
 
 ## What's checked
 **Proved,** starting from the parsed commands and from whatever the fit returns:
@@ -110,10 +123,14 @@ finite.
   references' order, and the size of the errors. It's compared with the truth for drawn blends of up
   to 10 elements, with drawn backgrounds and peak widths, on 16 to 8,192 channels, from very bright
   spots to nearly empty ones.
+- Removing a reference's background, and leaving a clean reference as it is. Strengths are compared
+  with the truth for narrow, crowded and wide peaks on drawn backgrounds, on 128 to 8,192 channels.
+  The test allows 1 in 100 references that are all background to be accepted.
 - That a spot is poor when a bright edge has made its strengths wrong. The test allows 1 in 100 such
   spots to go unmarked.
 - Printing a strength to four digits, from 10⁻⁴ to 10³⁰, and the words `nd`, `good` and `poor`.
 - Parsing, the other replies, and getting the lines to the client with nothing added. Drawn
-  conversations are compared with a model, and fixed ones run over the network.
+  conversations are compared with a model, and fixed ones run over the network. So do drawn ones with
+  blank lines and without, whose replies may differ only in an error's line number.
 
 The tests use simulated spectra with counting noise. Nothing has been tried on a real scanner's data.

@@ -5,6 +5,7 @@ import ./cholesky { Cholesky, Matrix }
 import ./nonnegative
 import ./references { References }
 import ./refusal { Refusal }
+import ./signature
 import ./spectrum { Spectrum, peak_width }
 import ./vectors { multiply, subtract }
 
@@ -33,7 +34,7 @@ pub data Estimate { counts: Amount, error: StandardError }
 // `background` is the part of it that doesn't come from the references.
 pub data Fit { estimates: List<Estimate>, expected: List<F64>, background: List<F64> }
 
-// Each shape is a reference, scaled so that it adds up to one count.
+// Each shape is a reference's peaks, scaled so that they add up to one count.
 pub type Fitter {
   pub readonly channels: Size,
   pub readonly shapes: List<List<F64>>,
@@ -48,12 +49,8 @@ pub fn Fitter.new(references: References) -> Fitter {
 
   first = references.all.first() else fail Refusal.no_references
   channels = first.spectrum.size
-  shapes = references.all.map(reference => {
-    total = math.sum_of(reference.spectrum, count => F64(count))
-    reference.spectrum.map(count => F64(count) / total)
-  })
-
-  widths = references.all.map(reference => peak_width(reference.spectrum)).sorted()
+  shapes = references.all.map(reference => shape_of(reference.spectrum))
+  widths = shapes.map(shape => peak_width(shape)).sorted()
   background = Background(channels, peak_width: widths[(widths.size - 1) / 2])
   fitter = Fitter { channels, shapes, background }
   var indistinct = List<Text>()
@@ -63,6 +60,13 @@ pub fn Fitter.new(references: References) -> Fitter {
 
   if not indistinct.is_empty() { fail Refusal.indistinct_references(indistinct) }
   fitter
+}
+
+// A reference with no peaks gets a flat shape, which can't be told from the background.
+fn shape_of(reference: Spectrum) -> List<F64> {
+  peaks = signature.isolate(reference)
+  total = math.sum(peaks)
+  peaks.map(count => if total > 0.0 { count / total } else { 1.0 / F64(peaks.size) })
 }
 
 fn Fitter.distinct_shares(self) -> List<F64> {

@@ -274,6 +274,22 @@ test "any counts give finite estimates that aren't negative" (
   }
 }
 
+// Removing a noisy background leaves some of a shape's channels below zero.
+test "any references on noisy backgrounds give finite estimates that aren't negative" (seed: u64) {
+  var rng = random.new(seed)
+  lab = draw_lab(edit rng, rng.between(16, 300))
+  spectra = lab.shapes.map(shape => {
+    under = lab.draw_background(edit rng, draw_scale(edit rng, 1.0, 1e6))
+    noisy(edit rng, add(with_total(draw_scale(edit rng, 1e4, 1e7), shape), under))
+  })
+
+  fitting = Fitter(references_of(spectra)) catch :indistinct_references(_) { return }
+  dips = spectra[0].map(count => u32.max_value() - count)
+  for spot in [spectra[0], dips] {
+    for estimate in fitting.fit(spot).estimates { expect 0.0 <= estimate.counts < F64.infinity() }
+  }
+}
+
 // Empty channels beside full ones make the most rounding, and lone counts the smallest errors.
 test "no mix of empty and full channels makes an error of less than three counts" (seed: u64) {
   var rng = random.new(seed), references = References()

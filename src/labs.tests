@@ -29,6 +29,10 @@ pub fn draw_lab(edit rng: Rng, channels: Size) -> Lab {
         add_line(edit shape, center, width, height: draw_scale(edit rng, 0.1, 1.0))
       }
 
+      // On the fewest channels, tails can fill the whole spectrum, and then they're a background.
+      faintest = List.filled_by(channels, channel => channel).sorted_by(channel => shape[channel])
+      for channel in faintest[..channels / 5] { shape[channel] = 0.0 }
+
       total = math.sum(shape)
       shapes.push(shape.map(value => value / total))
       references.add(Reference {

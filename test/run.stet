@@ -24,12 +24,14 @@ fn main() {
 }
 
 // There are 64 references of 8,192 channels, and the widest row. Its last spot has the longest
-// line: one element's peak reaches the largest count, on a background of ten digits.
+// line: one element's peak reaches the largest count, on a background of ten digits. The references
+// of every other client stand on a slope, so their peaks have to be searched for.
 fn scan_the_largest_spectra(port: net.Port, element: Int) {
   var request = "", expected = "ok\n".repeat(65)
   blanks = " -".repeat(9999)
   for i in 0..64 {
-    request.add("reference E{i}{one_peak(i, peak: 4_294_967_295, floor: 0)}\n")
+    counts = one_peak(i, peak: 4_294_967_295, floor: 0, slope: element % 2 * 100_000)
+    request.add("reference E{i}{counts}\n")
     expected.add("row 0 E{i}{blanks} {if i == element { "1000000" } else { "nd" }}\n")
   }
 
@@ -38,9 +40,9 @@ fn scan_the_largest_spectra(port: net.Port, element: Int) {
   check(port, request, "{expected}fit 0{blanks} good\ndone\n")
 }
 
-fn one_peak(element: Int, peak: Int, floor: Int) -> Text {
-  before = 128 * element + 64
-  "{" {floor}".repeat(before)} {peak}{" {floor}".repeat(8191 - before)}"
+fn one_peak(element: Int, peak: Int, floor: Int, slope: Int = 0) -> Text {
+  top = 128 * element + 64
+  List.filled_by(8192, i => " {if i == top { peak } else { floor + slope * i }}").join("")
 }
 
 // The first two rows are measured, and the strengths count up along the probe's path. The other

@@ -1,0 +1,53 @@
+import random
+import ./detector { noiseless, noisy }
+import ./tube { Sample, add, hump }
+
+fn expect_isolated(peaks: [Int], background: fn(Int) -> Int) {
+  reference = List.filled_by(peaks.size, channel => u32(peaks[channel] + background(channel)))
+  for channel, count in isolate(reference) { expect (count - F64(peaks[channel])).abs() < 0.5 }
+}
+
+test "on the fewest channels, a slope or a hump is removed, even if it reaches zero" {
+  lead = [0, 0, 100, 200, 100, 0, 0, 0, 0, 100, 200, 100, 0, 0, 0, 0]
+  expect_isolated(lead, channel => 10 * channel)
+  expect_isolated(lead, channel => 900 - 40 * channel)
+  expect_isolated(lead, channel => channel * (15 - channel))
+}
+
+test "with no noise, a peak of a few counts is found on a bright slope" {
+  expect_isolated([0, 0, 2, 4, 2, 0, 0, 0, 0, 0, 0, 0, 0, 0, 0, 0], channel => 5000 + 7 * channel)
+}
+
+test "crowded peaks may fill a third of the channels and 16 more, up to four fifths" {
+  (channels, filled) = each((16, 13), (30, 24), (96, 48), (2048, 696))
+  crowd = List.filled_by(channels, i => if i < filled { 100 + 50 * (i % 3) } else { 0 })
+  level = each(0, 450)
+  expect_isolated(crowd, _ => level)
+}
+
+test "groups of clean peaks may fill most of the spectrum, with empty channels between them" {
+  channels = each(105, 2048)
+  groups = List.filled_by(channels, i => if 15 * i / channels % 5 < 3 { 100 + i % 7 } else { 0 })
+  expect_isolated(groups, _ => 0)
+}
+
+test "a clean peak may be a tenth of the spectrum wide" {
+  channels = each(16, 64, 512, 8192)
+  wide = noiseless(List.filled_by(channels, i => {
+    1e9 * 0.5.pow((20.0 * (F64(i) / F64(channels) - 0.5)).powi(2))
+  }))
+
+  expect_isolated(wide.map(count => Int(count)), _ => 0)
+}
+
+test "a background is removed even if it's so faint that most channels are empty" {
+  var rng = random.new(each(0..5))
+  peaks = noisy(edit rng, Sample.iron.peaks(2000.0)).map(count => F64(count))
+  reference = noiseless(add(peaks, noisy(edit rng, hump(600.0)).map(count => F64(count))))
+  expect reference.count(count => count == 0) > 1500
+  expect (math.sum(isolate(reference)) - math.sum(peaks)).abs() < 60.0
+}
+
+test "any counts give a finite signature" (counts: [u32; 40]) {
+  expect isolate(copy counts[..]).all(count => count.is_finite())
+}
