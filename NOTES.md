@@ -1,21 +1,7 @@
 # Notes
 
 ## Open questions about the spec
-- **How does the scanner say where a spot is?** The brief doesn't say. Here it numbers its stops
-  along the probe's path, and a number that never comes is a skipped spot.
-- **Can a scan start at the bottom, or sweep up and down?** Here it starts at a top corner and
-  sweeps sideways, so each row can be returned as soon as the probe leaves it.
-- **What is the noise limit?** Here it's three standard errors of the element's fitted counts.
-- **When do the references explain a spot poorly?** Here, when some run of channels is off by more
-  than five standard deviations plus 5% of its counts above the background. A run has 1, 2, 4, 8,
-  16, 32 or 64 channels. The lab should try both thresholds on real scans.
-- **Should the noise limit allow for more than counting noise?** Here it doesn't, so rule 6 can
-  still fail in a good spot: when an edge in the background mimics a peak, or when a bright
-  element's reference is slightly off or has few counts. A higher limit would hide faint pigment too.
-- **Should a strong peak be marked when two references could each explain it?** Here both are `nd`
-  and the spot is good, until there are enough counts to tell them apart.
-- **What is a strength measured in?** Here, counts per second. A concentration would need a
-  calibration that the brief doesn't give.
+None.
 
 ## Rules that must always hold
 1. No element's strength is ever negative, whatever the references look like.
@@ -26,8 +12,13 @@
 6. A smooth background, under a spot or under a reference, never passes for more pigment. Nor does
    an overlapping element or a longer stay.
 7. A spot that the references explain poorly is marked.
+8. Blank lines, wherever they come, change no reply but for an error's line number.
 
 ## Other rules
+- The noise limit's three standard errors are of counting noise alone. They don't allow for a flawed
+  reference or a sharp edge in the background.
+- A spot is poor when some run of channels is off by more than five standard deviations plus 5% of
+  its counts above the background. A run has 1, 2, 4, 8, 16, 32 or 64 channels.
 - A strength has four significant digits, or more if it's 10,000 or over. It has no exponent.
 - A standard error is at least three counts, so nine fitted counts or fewer are always `nd`.
 - A spot that was refused may be sent again, until a later one is accepted. An accepted spot can't
