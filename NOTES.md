@@ -13,6 +13,11 @@ None.
    an overlapping element or a longer stay.
 7. A spot that the references explain poorly is marked.
 8. Blank lines, wherever they come, change no reply but for an error's line number.
+9. No spot is fitted at a gain outside the limit, and a cell's strengths and mark come from the very
+   gain that's reported for it.
+10. A poor or refused spot changes no other spot's answers: they're the same as if it had been skipped.
+11. Stretching a peak neither adds counts nor loses them, and the search for a gain doesn't turn noise
+    into pigment.
 
 ## Other rules
 - The noise limit's three standard errors are of counting noise alone. They don't allow for a flawed
@@ -39,3 +44,11 @@ None.
   - On any other background, a peak may span a fifth of the channels plus 8. It must rise above the
     channels beside it by five times their noise and tilt, or up to 25 times if it's wide, and by
     more than two counts a channel. Its ends are put where it stands out the most.
+- A spot settles its own gain unless it's faint and the last good gain explains it about as well as
+  any. It's faint if its elements together are less than 20 standard errors from zero.
+- Two gains explain a spot about equally well if their chi-squares are within 16, after adding 9 for
+  each element that a gain needs. They're far apart if they differ by a quarter of the narrowest
+  reference's peak width at the last channel. The last good gain itself may be one of the two.
+- A gain is rounded only when it's printed.
+- Counts that a gain moves past either end of the spectrum still count toward a strength. An element
+  with none left inside is `nd`.
