@@ -49,8 +49,9 @@ pub fn Cholesky.inverse_diagonal(self) -> List<F64> {
 }
 
 // Raises the diagonal by one part in ten billion. A matrix of dot products then stays positive
-// definite despite rounding, even if its vectors are nearly dependent.
+// definite despite rounding, even if its vectors are nearly dependent. The tiny term does the same
+// for a vector of zeros, such as a reference that has drifted right off the spectrum.
 pub fn stabilize(take matrix: Matrix) -> Matrix {
-  for i, edit row in matrix { row[i] *= 1.0 + 1e-10 }
+  for i, edit row in matrix { row[i] = row[i] * (1.0 + 1e-10) + 1e-200 }
   matrix
 }

@@ -7,6 +7,7 @@ import ./references { References }
 import ./refusal { Refusal }
 import ./signature
 import ./spectrum { Spectrum, peak_width }
+import ./stretch { Cut, stretch }
 import ./vectors { multiply, subtract }
 
 // How often a fit is redone with the noise that the last one predicts.
@@ -95,6 +96,15 @@ pub fn Fitter.fit(self, spectrum: Spectrum) -> Fit {
   }
 
   @fit_with_variances(counts, variances)
+}
+
+// Fits a spectrum that's stretched against the references. It's they that are stretched to match,
+// since the spectrum's channels would no longer have independent noise.
+pub fn Fitter.fit_at(self, spectrum: Spectrum, gain: F64, cut: Cut) -> Fit {
+  if gain == 1.0 { return @fit(spectrum) }
+
+  shapes = @shapes.map(shape => stretch(shape, gain, cut))
+  Fitter { channels: @channels, shapes, background: @background }.fit(spectrum)
 }
 
 fn Fitter.fit_with_variances(self, counts: [F64], variances: [F64]) -> Fit {

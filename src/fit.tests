@@ -1,5 +1,6 @@
 import random
 import ./detector { Element, means, noiseless, noisy, references_for, references_of }
+import ./fresco { Pigment, painted, palette }
 import ./labs { draw_lab, draw_scale }
 import ./quality
 import ./references { Reference }
@@ -357,6 +358,23 @@ test "drawn references that are all background are refused, with noise or withou
   }
 
   expect accepted <= 4
+}
+
+test "at its true gain, a very bright spot has its true counts and no others" {
+  (gain, cut) = (each(0.98, 1.001, 1.015), each(0, 50))
+  spot = noiseless(painted([(:lead, 1e8)], gain)[cut..])
+  fit = Fitter(palette(cut)).fit_at(spot, gain, cut)
+  expect quality.judge(spot, fit.expected, fit.background) == :good
+  for i, Estimate { counts, error } in fit.estimates {
+    expect (counts - if Pigment.all[i] is :lead { 1e8 } else { 0.0 }).abs() < error
+  }
+}
+
+test "counts that drift off the spectrum still count, until none are left to measure" {
+  fitting = Fitter(references_of([[0, 0, 1, 2, 1, 0, 0, 0, 0, 0, 0, 0, 1, 2, 1, 0]]))
+  spot: Spectrum = [0, 0, 0, 0, 0, 0, 100, 200, 100, 0, 0, 0, 0, 0, 0, 0]
+  expect (fitting.fit_at(spot, 1.0005, 8000).estimates[0].counts - 800.0).abs() < 1.0
+  expect fitting.fit_at(spot, each(0.98, 1.02), 8000).estimates[0].counts == 0.0
 }
 
 expect Fitter(References()) fails :no_references
