@@ -39,7 +39,8 @@ pub data Fit { estimates: List<Estimate>, expected: List<F64>, background: List<
 pub type Fitter {
   pub readonly channels: Size,
   pub readonly shapes: List<List<F64>>,
-  background: Background,
+  pub readonly narrowest_peak: Size,  // in channels, at half its height
+  pub readonly background: Background,
 }
 
 pub fn Fitter.new(references: References) -> Fitter {
@@ -53,7 +54,7 @@ pub fn Fitter.new(references: References) -> Fitter {
   shapes = references.all.map(reference => shape_of(reference.spectrum))
   widths = shapes.map(shape => peak_width(shape)).sorted()
   background = Background(channels, peak_width: widths[(widths.size - 1) / 2])
-  fitter = Fitter { channels, shapes, background }
+  fitter = Fitter { channels, shapes, narrowest_peak: widths[0], background }
   var indistinct = List<Text>()
   for i, share in fitter.distinct_shares() {
     if share < min_distinct_share { indistinct.push(references.all[i].name) }
@@ -103,8 +104,7 @@ pub fn Fitter.fit(self, spectrum: Spectrum) -> Fit {
 pub fn Fitter.fit_at(self, spectrum: Spectrum, gain: F64, cut: Cut) -> Fit {
   if gain == 1.0 { return @fit(spectrum) }
 
-  shapes = @shapes.map(shape => stretch(shape, gain, cut))
-  Fitter { channels: @channels, shapes, background: @background }.fit(spectrum)
+  Fitter { ..self, shapes: @shapes.map(shape => stretch(shape, gain, cut)) }.fit(spectrum)
 }
 
 fn Fitter.fit_with_variances(self, counts: [F64], variances: [F64]) -> Fit {
@@ -155,7 +155,7 @@ simd fn Blend.standard_errors(self, variances: [F64]) -> List<F64> {
   })
 }
 
-simd fn gram_matrix(vectors: List<List<F64>>) -> Matrix {
+pub simd fn gram_matrix(vectors: List<List<F64>>) -> Matrix {
   var gram = List.filled(vectors.size, List.filled(vectors.size, 0.0))
   for i in 0..vectors.size {
     for j in 0..=i {

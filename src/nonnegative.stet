@@ -47,7 +47,7 @@ fn settle(gram: Matrix, target: [F64], start: [F64], added: Int) -> List<F64> {
 fn step_to_zero(from: F64, to: F64) -> F64 { from / (from - to) }
 
 // Returns the best fit in which the free unknowns may have any sign, and the rest are zero.
-fn solve_free(gram: Matrix, target: [F64], free: [Int]) -> List<F64> {
+pub fn solve_free(gram: Matrix, target: [F64], free: [Int]) -> List<F64> {
   values = Cholesky(free.map(i => free.map(j => gram[i][j]))).solve(free.map(i => target[i]))
   var x = List.filled(target.size, 0.0)
   for at, i in free { x[i] = values[at] }
