@@ -1,0 +1,45 @@
+// Chooses the gain that a spot is fitted at, by the rules in NOTES.md.
+import ./drift { Drift }
+import ./fit { Fitter }
+import ./guess
+import ./spectrum { Spectrum }
+import ./trial { Subject, Trial }
+
+// Scores this close are about equal. Noise gives a wrong gain such a lead once in 30,000 at worst.
+const tie = 16.0
+
+// This is the score of elements that are 20 standard errors from zero. A fainter spot's own gain is
+// so rough that a run of them would lose what a bright one had found.
+const bright = 400.0
+
+// This bounds the time for a spot that nothing explains, where every element has its own guess.
+const max_climbs = 8
+
+// `last_good` is the gain of the scan's last good spot.
+pub fn choose(fitter: Fitter, drift: Drift, spectrum: Spectrum, last_good: F64) -> F64 {
+  require spectrum.size == fitter.channels
+
+  subject = Subject(fitter, drift, spectrum.map(count => F64(count)))
+  far = F64(fitter.narrowest_peak) / 4.0 / F64(fitter.channels + drift.cut)
+  unchanged = subject.try_gain(last_good)
+  var tops: List<Trial> = [subject.climb(unchanged)]
+  for gain in guess.likely_gains(fitter, subject, spacing: far) {
+    if tops.size < max_climbs and tops.all(top => (top.gain - gain).abs() >= far) {
+      tops.push(subject.climb(subject.try_gain(gain)))
+    }
+  }
+
+  pick(unchanged, tops, far)
+}
+
+fn pick(unchanged: Trial, tops: [Trial], far: F64) -> F64 {
+  best = tops.max_by(top => top.score) else panic("there's always a climb")
+  own = tops
+      .filter(top => top.score >= best.score - tie)
+      .min_by(top => (top.gain - unchanged.gain).abs())
+    else panic("the best ties with itself")
+
+  is_clearly_better = unchanged.score < best.score - tie
+  is_near = (own.gain - unchanged.gain).abs() < far
+  if is_clearly_better or (own.score >= bright and is_near) { own.gain } else { unchanged.gain }
+}

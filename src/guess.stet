@@ -1,0 +1,55 @@
+// Guesses where a spot's gain might be, by sliding each reference over it alone. That's far cheaper
+// than a trial, so it can look everywhere within the limit.
+import ./fit { Fitter }
+import ./stretch { moved }
+import ./trial { Subject }
+import ./vectors { multiply }
+
+// Noise seldom matches a reference better than this.
+const min_match = 6.0
+
+// A gain that explains the spot has to account for its brightest peaks.
+const min_share_of_best = 0.1
+
+// A reference's channels are used if they reach this share of its highest.
+const min_height = 0.02
+
+// `matched` is about how far the reference lowers chi-square.
+type Guess { gain: F64, matched: F64 }
+
+// Returns the gain that suits each of the brightest elements, starting with the best match.
+pub fn likely_gains(fitter: Fitter, subject: Subject, spacing: F64) -> List<F64> {
+  drift = subject.drift
+  reach = (drift.percent / 100.0 / spacing).ceil().to_int() else panic("the spacing isn't zero")
+  gains = List.filled_by(2 * reach + 1, i => drift.nearest_allowed(1.0 + F64(i - reach) * spacing))
+  guesses =
+    fitter.shapes.map(shape => slide(shape, subject, gains)).sorted_by(guess => -guess.matched)
+  least = max(min_match, min_share_of_best * guesses[0].matched)
+  guesses.filter(guess => guess.matched >= least).map(guess => guess.gain)
+}
+
+fn slide(shape: [F64], subject: Subject, gains: [F64]) -> Guess {
+  highest = shape.max() else panic("a spectrum has channels")
+  tops = List.filled_by(shape.size, i => i).filter(i => shape[i] >= min_height * highest)
+  pulls = multiply(subject.residue, subject.scales)
+  weights = multiply(subject.scales, subject.scales)
+  guesses = gains.map(gain => {
+    var pull = 0.0, weight = 0.0
+    for channel in tops {
+      center = moved(F64(channel) + 0.5, gain, subject.drift.cut)
+      pull += shape[channel] * value_at(pulls, center)
+      weight += shape[channel].powi(2) * value_at(weights, center)
+    }
+
+    Guess { gain, matched: if pull > 0.0 { pull * pull / weight } else { 0.0 } }
+  })
+
+  guesses.max_by(guess => guess.matched) else panic("1 is always among the gains")
+}
+
+// Draws a line between the channels' centers. There's nothing past the spectrum's ends.
+fn value_at(values: [F64], place: F64) -> F64 {
+  below = (place - 0.5).floor().to_int() else panic("a gain is near 1")
+  share = place - 0.5 - F64(below)
+  (1.0 - share) * (values.get(below) else 0.0) + share * (values.get(below + 1) else 0.0)
+}
