@@ -1,22 +1,25 @@
 // Parses the lines that a client sends. Every number's range is checked here.
+import ./drift { Drift, Percent }
 import ./grid { Extent, Grid, Side }
 import ./reading { Dwell }
 import ./references { Reference }
 import ./refusal { Refusal }
 import ./scan { Spot }
 import ./spectrum { Spectrum, max_channels }
+import ./stretch { Cut }
 
 const max_name_size = 64
 
 // A count has up to ten digits and a space. The rest is room for the words before the counts.
 pub const max_line_size = 11 * max_channels + 256
 
-pub type Command = reference(Reference) | scan(Grid) | spot(Spot) | end | blank
+pub type Command = reference(Reference) | drift(Drift) | scan(Grid) | spot(Spot) | end | blank
 
 pub fn parse(line: [u8]) -> Command {
   words = line.words().list()
   match words {
     ["reference", name, ..] => :reference(parse_reference(name, words[2..]))
+    ["drift", ..] => :drift(parse_drift(words[1..]) else fail Refusal.bad_drift)
     ["scan", ..] => :scan(parse_grid(words[1..]) else fail Refusal.bad_grid)
     ["spot", ..] => :spot(parse_spot(words[1..]))
     ["end"] => :end
@@ -35,6 +38,16 @@ fn parse_reference(name_word: [u8], counts: [[u8]]) -> Reference {
   }
 
   Reference { name, spectrum: parse_spectrum(counts) else fail Refusal.bad_spectrum }
+}
+
+fn parse_drift(words: [[u8]]) -> Drift? {
+  cut = match words {
+    [_] => 0
+    [_, word] => try word.to_int()
+    else => return none
+  }
+
+  Drift { percent: try Percent.of(try words[0].to_float()), cut: try Cut.of(cut) }
 }
 
 fn parse_grid(words: [[u8]]) -> Grid? {

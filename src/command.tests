@@ -27,6 +27,12 @@ test "a scan has columns, rows and a starting side" {
   expect parse("scan {grid}") fails :bad_grid
 }
 
+test "a drift has a limit, and may have a cut" {
+  expect parse("drift {each("2", "2.0 0")}") == :drift(Drift { percent: 2.0, cut: 0 })
+  expect parse("drift 0 8192") == :drift(Drift { percent: 0.0, cut: 8192 })
+  expect parse("drift {each("inf", "1%", "2.0001", "1 -1", "0 x")}") fails :bad_drift
+}
+
 test "a spot has a number, a time and a spectrum" {
   expected = Spot { number: 12, dwell: 0.25, spectrum: List.filled(16, u32(7)) }
   expect parse("spot 12 {each("0.25", "2.5e-1")}{counts(16)}") == :spot(expected)

@@ -8,6 +8,8 @@ pub type Percent = F64 where 0.0 <= it <= max_percent
 
 pub data Drift { percent: Percent = 0.0, cut: Cut = 0 }
 
+pub fn Drift.is_followed(self) -> Bool { @percent > 0.0 }
+
 pub fn Drift.nearest_allowed(self, gain: F64) -> F64 {
   require not gain.is_nan()
 

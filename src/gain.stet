@@ -2,6 +2,7 @@
 import ./drift { Drift }
 import ./fit { Fitter }
 import ./guess
+import ./refusal { Refusal }
 import ./spectrum { Spectrum }
 import ./trial { Subject, Trial }
 
@@ -16,8 +17,8 @@ const bright = 400.0
 const max_climbs = 8
 
 // `last_good` is the gain of the scan's last good spot.
-pub fn choose(fitter: Fitter, drift: Drift, spectrum: Spectrum, last_good: F64) -> F64 {
-  require spectrum.size == fitter.channels
+pub fn choose_gain(fitter: Fitter, drift: Drift, spectrum: Spectrum, last_good: F64) -> F64 {
+  if spectrum.size != fitter.channels { fail Refusal.wrong_channels(fitter.channels) }
 
   subject = Subject(fitter, drift, spectrum.map(count => F64(count)))
   far = F64(fitter.narrowest_peak) / 4.0 / F64(fitter.channels + drift.cut)

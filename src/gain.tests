@@ -28,7 +28,7 @@ test "any element's gain is found after any jump" {
   for _ in 0..10 {
     (last_good, gain) = (0.98 + 0.04 * rng.float(), 0.98 + 0.04 * rng.float())
     spot = noisy(edit rng, painted([(pigment, 2e5)], gain))
-    expect (choose(fitter, Drift { percent: 2.0 }, spot, last_good) - gain).abs() < 0.0003
+    expect (choose_gain(fitter, Drift { percent: 2.0 }, spot, last_good) - gain).abs() < 0.0003
   }
 }
 
@@ -36,6 +36,6 @@ test "faint gold is told from mercury by the last good gain, and bright gold by 
   (counts, last_good, expected) =
     each((100.0, 1.005, 1.015), (100.0, 0.995, 0.985), (2000.0, 0.985, 1.015))
   spot = noiseless(painted([(:gold, counts)], 1.015, background: 2.0))
-  gain = choose(Fitter(palette()), Drift { percent: 2.0 }, spot, last_good)
+  gain = choose_gain(Fitter(palette()), Drift { percent: 2.0 }, spot, last_good)
   expect (gain - expected).abs() < 0.001
 }

@@ -168,6 +168,84 @@ test "a reference that is all background is refused by name" with scenarios {
   })
 }
 
+// With a cut of 1,000, these are lead at gains of 1.001 and 0.999.
+const up = "20 20 20 120 220 120 20 20 20 20 120 220 120 20 20 20"
+const down = "20 120 220 120 20 20 20 20 120 220 120 20 20 20 20 20"
+
+fn rounded_within_a_percent(line: Str) -> Text {
+  words: List<Text> = line.split(' ').map(word => {
+    number = word.to_float() else return word
+    near = [400.0, 800.0].first_where(round => (number / round - 1.0).abs() < 0.01) else return word
+    near.to_fixed(1)
+  })
+
+  words.join(" ")
+}
+
+test "each spot has its own gain, and a bare one has the last along the path" with scenarios {
+  with_server(() => {
+    lines = [
+      "reference Pb {two_peaks(background: 0)}",
+      "drift 0.2 1000",
+      "scan 3 2 left",
+      "spot 0 1 {two_peaks(background: 20)}",
+      "spot 1 1 {down}",
+      "spot 2 1 {up}",
+      "spot 4 1{" 20".repeat(16)}",
+      "spot 5 2 {down}",
+      "end\n",
+    ]
+    replies = send("a", lines.join("\n")).lines().map(line => rounded_within_a_percent(line))
+    expect replies == [
+      "ok",
+      "ok",
+      "ok",
+      "row 0 Pb 800.0 800.0 800.0",
+      "gain 0 1.0000 0.9990 1.0010",
+      "fit 0 good good good",
+      "row 1 Pb 400.0 nd -",
+      "gain 1 0.9990 1.0010 -",
+      "fit 1 good good -",
+      "done",
+    ]
+  })
+}
+
+test "no gain is kept from a poor spot, a refused one or an earlier scan" with scenarios {
+  with_server(() => {
+    bare = " 20".repeat(16)
+    lines = [
+      "drift 0.2 1000",
+      "reference Pb {two_peaks(background: 0)}",
+      "scan 3 1 left",
+      "spot 0 1 {up}",
+      "spot 1 1 20 120 220 120 20 20 20 20 120 220 120 20 20 900 20 20",
+      "spot 1 1 {down}",
+      "spot 2 1{bare}",
+      "end\n",
+    ]
+    reply = send("a", lines.join("\n"))
+    expect reply.lines() is ["ok", "ok", "ok", error, _, gains, "fit 0 good poor good", "done"]
+      and error.starts_with("error 6 out_of_order: ")
+      and gains.words().list() is ["gain", "0", "1.0010", _, "1.0010"]
+
+    expect send("a", "scan 1 1 left\nspot 0 1{bare}\nend\n")
+      == "ok\nrow 0 Pb nd\ngain 0 1.0000\nfit 0 good\ndone\n"
+    expect send("a", "drift 0\nscan 1 1 left\nspot 0 1 {two_peaks(background: 20)}\nend\n")
+      == "ok\nok\nrow 0 Pb 800.0\nfit 0 good\ndone\n"
+  })
+}
+
+test "a bad drift closes the connection" with scenarios {
+  with_server(() => {
+    expect_last_words(
+      "a",
+      "drift{each("", " 2.1", " -1", " nan", " 1 0.5", " 1 8193", " 1 0 0")}\n",
+      "error 1 bad_drift: expected 0 to 2 percent, then maybe 0 to 8192 channels\n",
+    )
+  })
+}
+
 test "scans that run at the same time each get their own map" with scenarios {
   with_server(() => {
     simulate(only: [], () => {
@@ -216,7 +294,7 @@ test "a command at the wrong time closes the connection" with scenarios {
     )
     expect_last_words(
       "c",
-      "{lead}scan 1 1 left\n{each(lead, "scan 2 2 left\n")}",
+      "{lead}scan 1 1 left\n{each(lead, "scan 2 2 left\n", "drift 1\n")}",
       "ok\nok\nerror 3 scan_open: end this scan first\n",
     )
   })

@@ -1,10 +1,13 @@
 // The reasons that the server refuses a line, and how it words them.
+import ./drift { max_percent }
 import ./grid { max_extent }
 import ./reading { max_dwell, min_dwell }
 import ./spectrum { max_channels, min_channels }
+import ./stretch { max_cut }
 
 pub type Refusal =
   | bad_command
+  | bad_drift
   | bad_dwell
   | bad_grid
   | bad_name
@@ -25,6 +28,8 @@ pub type Refusal =
 pub fn Refusal.message(self) -> Text {
   match self {
     :bad_command => "bad_command: that isn't a command"
+    :bad_drift =>
+      "bad_drift: expected 0 to {max_percent} percent, then maybe 0 to {max_cut} channels"
     :bad_dwell => "bad_dwell: expected {min_dwell.to_fixed(6)} to {max_dwell} seconds"
     :bad_grid => "bad_grid: expected 1 to {max_extent} columns and rows, then left or right"
     :bad_name => "bad_name: a name is one short word of printable UTF-8"

@@ -1,5 +1,7 @@
 // One scan in progress: it turns spectra into the lines of a map.
+import ./drift { Drift }
 import ./fit { Fitter }
+import ./gain { choose_gain }
 import ./grid { Grid }
 import ./quality { Quality }
 import ./reading { Dwell, Reading }
@@ -10,17 +12,24 @@ import ./spectrum { Spectrum }
 pub data Spot { number: Int, dwell: Dwell, spectrum: Spectrum }
 
 // The readings are in the references' order.
-pub type Cell { readings: List<Reading>, quality: Quality }
+pub type Cell { readings: List<Reading>, gain: F64, quality: Quality }
 
-pub type Scan { names: List<Text>, fitter: Fitter, pub readonly rows: RowBuilder<Cell> }
+pub type Scan {
+  names: List<Text>,
+  fitter: Fitter,
+  pub readonly drift: Drift,
+  last_good_gain: F64 = 1.0,
+  pub readonly rows: RowBuilder<Cell>,
+}
 
-pub fn Scan.new(references: References, grid: Grid) -> Scan {
+pub fn Scan.new(references: References, grid: Grid, drift: Drift) -> Scan {
   claim succeeds == (Fitter(references) succeeds)
   claim if succeeds { result.is_for(references) and result.is_new(grid) }
 
   Scan {
     names: references.all.map(reference => reference.name),
     fitter: Fitter(references),
+    drift,
     rows: RowBuilder.new<Cell>(grid),
   }
 }
@@ -44,13 +53,17 @@ pub fn Scan.record(edit self, spot: Spot) {
   claim if fails { identical(self, old self) }
   claim @names == old @names, identical(@fitter, old @fitter)
 
-  fit = @fitter.fit(spot.spectrum)
-  cell = Cell {
-    readings: fit.estimates.map(estimate => Reading(estimate, spot.dwell)),
-    quality: quality.judge(spot.spectrum, fit.expected, fit.background),
+  gain = if @drift.is_followed() {
+    choose_gain(@fitter, @drift, spot.spectrum, @last_good_gain)
+  } else {
+    1.0
   }
 
-  @rows.record(spot.number, cell)
+  fit = @fitter.fit_at(spot.spectrum, gain, @drift.cut)
+  readings = fit.estimates.map(estimate => Reading(estimate, spot.dwell))
+  mark = quality.judge(spot.spectrum, fit.expected, fit.background)
+  @rows.record(spot.number, Cell { readings, gain, quality: mark })
+  if mark is :good { @last_good_gain = gain }
 }
 
 pub spec fn Scan.accepts(self, spot: Spot) -> Bool {
@@ -63,12 +76,12 @@ pub spec fn Scan.adds(self, earlier: Scan, spot: Spot) -> Bool {
   @rows.grid == earlier.rows.grid
     and @rows.next_spot == spot.number + 1
     and @rows.recorded.get(spot.number) is some(cell)
-    and cell.is_from(spot, @fitter)
+    and cell.is_from(spot, @fitter, @drift)
     and identical(@rows.recorded, earlier.rows.recorded.with_entry(spot.number, cell))
 }
 
-spec fn Cell.is_from(self, spot: Spot, fitter: Fitter) -> Bool {
-  fitter.fit(spot.spectrum) returns fit
+spec fn Cell.is_from(self, spot: Spot, fitter: Fitter, drift: Drift) -> Bool {
+  fitter.fit_at(spot.spectrum, @gain, drift.cut) returns fit
     and @readings.size == fit.estimates.size
     and every i, estimate in fit.estimates {
       identical(@readings[i], Reading(estimate, spot.dwell))
@@ -82,8 +95,9 @@ pub fn Scan.finish(edit self) { @rows.finish() }
 // Sends the rows that the probe has passed. A long skip makes many, so it sends a line at a time.
 pub fn Scan.send_rows<E>(edit self, send: fn(Str) fails E) fails E {
   // Each of them is sent once, in order, with all that was recorded in it.
-  claim before send_row(names, row, _) {
+  claim before send_row(names, row, has_gains, _) {
     names == old @names
+      and has_gains == (old @drift.percent > 0.0)
       and row.number == old @rows.next_row + send_row.calls.size
       and (old @rows).shows(row)
   }
@@ -92,19 +106,21 @@ pub fn Scan.send_rows<E>(edit self, send: fn(Str) fails E) fails E {
     @rows.next_row == old @rows.next_row + send_row.calls.size and @owes_no_rows()
   }
 
-  while @rows.take_row() is some(row) { send_row(@names, row, send) }
+  while @rows.take_row() is some(row) { send_row(@names, row, @drift.is_followed(), send) }
 }
 
 pub spec fn Scan.owes_no_rows(self) -> Bool {
   @rows.next_row == @rows.next_spot / @rows.grid.columns
 }
 
-fn send_row<E>(names: [Text], row: Row<Cell>, send: fn(Str) fails E) fails E {
-  // Each element's line has its own name and readings, and the marks come last.
+fn send_row<E>(names: [Text], row: Row<Cell>, has_gains: Bool, send: fn(Str) fails E) fails E {
+  // Each element's line has its own name and readings. Any gains follow, and the marks come last.
   claim before send_line(line, _) {
     i = send_line.calls.size
     expected = if i < names.size {
       "row {row.number} {names[i]}".bytes + row.cells.flat_map(slot => reading_word(slot, i))
+    } else if has_gains and i == names.size {
+      "gain {row.number}".bytes + row.cells.flat_map(slot => gain_word(slot))
     } else {
       "fit {row.number}".bytes + row.cells.flat_map(slot => quality_word(slot))
     }
@@ -112,10 +128,14 @@ fn send_row<E>(names: [Text], row: Row<Cell>, send: fn(Str) fails E) fails E {
     line.bytes == expected + "\n".bytes
   }
 
-  claim if succeeds { send_line.calls.size == names.size + 1 }
+  claim if succeeds { send_line.calls.size == names.size + Int(has_gains) + 1 }
 
   for i, name in names {
     send_line("row {row.number} {name}{words(row, cell => cell.readings[i].word())}\n", send)
+  }
+
+  if has_gains {
+    send_line("gain {row.number}{words(row, cell => cell.gain.to_fixed(4))}\n", send)
   }
 
   send_line("fit {row.number}{words(row, cell => cell.quality.name)}\n", send)
@@ -127,6 +147,11 @@ fn send_line<E>(line: Str, send: fn(Str) fails E) fails E { send(line) }
 spec fn reading_word(slot: Cell?, element: Int) -> [u8] {
   cell = slot else return " -".bytes
   if cell.readings.get(element) is some(reading) { " ".bytes + reading.word().bytes } else { [] }
+}
+
+spec fn gain_word(slot: Cell?) -> [u8] {
+  cell = slot else return " -".bytes
+  " ".bytes + cell.gain.to_fixed(4).bytes
 }
 
 spec fn quality_word(slot: Cell?) -> [u8] {

@@ -1,7 +1,7 @@
 import ./detector { Element, means, noiseless, references_for }
 
-fn new_scan() -> Scan {
-  Scan(references_for([:iron, :lead]), Grid { columns: 3, rows: 3, start: :left })
+fn new_scan(drift: Drift = Drift {}) -> Scan {
+  Scan(references_for([:iron, :lead]), Grid { columns: 3, rows: 3, start: :left }, drift)
 }
 
 fn spot(number: Int, dwell: Dwell, paint: List<(Element, F64)>) -> Spot {
@@ -37,7 +37,7 @@ test "spectra become rows in wall order, with blanks and marks" {
 }
 
 test "a spot with the wrong channels stays blank, and skips nothing" {
-  var scan = new_scan()
+  var scan = new_scan(Drift { percent: each(0.0, 2.0) })
   short = Spot { number: 2, dwell: 1.0, spectrum: List.filled(16, u32(1)) }
   expect scan.record(short) fails :wrong_channels(512)
   scan.record(spot(0, 1.0, []))

@@ -1,12 +1,18 @@
 // The state of one conversation: which commands are allowed when, and what each one replies.
 import ./command { Command }
+import ./drift { Drift }
 import ./references { References }
 import ./refusal { Refusal }
 import ./scan { Scan }
 
 pub type Next = go_on | close
 
-pub type Session { references: References, scan: Scan? = none, line_number: Int = 0 }
+pub type Session {
+  references: References,
+  drift: Drift = Drift {},
+  scan: Scan? = none,
+  line_number: Int = 0,
+}
   claim if @scan is some(open) { open.is_for(@references) }
 
 pub fn Session.new() -> Session { Session { references: References() } }
@@ -30,7 +36,7 @@ pub fn Session.handle<E>(edit self, line: [u8], send: fn(Str) fails E) -> Next f
 
   // A scan opens if the references allow it. It starts empty, on the grid that was asked for.
   claim if old @scan is none and command.parse(line) returns :scan(grid) {
-    if Scan(old @references, grid) succeeds {
+    if Scan(old @references, grid, old @drift) succeeds {
       @scan is some(open) and open.is_new(grid)
     } else {
       @scan is none
@@ -52,7 +58,7 @@ pub fn Session.handle<E>(edit self, line: [u8], send: fn(Str) fails E) -> Next f
   claim if succeeds and old @scan is not none and command.is_spot(line) { result is :go_on }
 
   // The rows go on from where the last command's stopped, so none is repeated or left out.
-  claim before scan.send_row(_, row, _) {
+  claim before scan.send_row(_, row, _, _) {
     old @scan is some(earlier)
       and row.number == rows_sent(earlier)
       and if command.parse(line) returns :end { earlier.rows.shows(row) }
@@ -93,9 +99,14 @@ fn Session.run<E>(edit self, take given: Command, send: fn(Str) fails E) fails E
       @references.add(reference)
       send("ok\n")
     }
+    :drift(drift) => {
+      if @scan is not none { fail Refusal.scan_open }
+      @drift = drift
+      send("ok\n")
+    }
     :scan(grid) => {
       if @scan is not none { fail Refusal.scan_open }
-      @scan = Scan(@references, grid)
+      @scan = Scan(@references, grid, @drift)
       send("ok\n")
     }
     :spot(spot) => {

@@ -168,6 +168,8 @@ test "during a scan, any refusal but a spot's closes the connection" {
     (reference_line(:copper), "scan_open"),
     ("reference copper 1", "bad_spectrum"),
     ("scan 0 0 left", "bad_grid"),
+    ("drift 0", "scan_open"),
+    ("drift 3", "bad_drift"),
     ("spots 0 1", "bad_command"),
     (" .", "bad_command"),
   )
