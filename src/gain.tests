@@ -1,6 +1,9 @@
 import random
-import ./detector { noiseless, noisy }
+import ./detector { noiseless, noisy, references_of }
 import ./fresco { Pigment, painted, palette }
+import ./reading { Reading }
+import ./stretch { Cut }
+import ./tube { with_total }
 
 fn scored(gain: F64, score: F64) -> Trial { Trial { gain, score, step: none } }
 
@@ -38,4 +41,50 @@ test "faint gold is told from mercury by the last good gain, and bright gold by 
   spot = noiseless(painted([(:gold, counts)], 1.015, background: 2.0))
   gain = choose_gain(Fitter(palette()), Drift { percent: 2.0 }, spot, last_good)
   expect (gain - expected).abs() < 0.001
+}
+
+// A trace of the second line looks much like a slight change in the gain.
+test "the search doesn't turn noise into an element whose only line is beside a bright one" {
+  set_time_limit(120s)
+  (gap, counts) = (each(2.0, 4.0, 8.0), each(1e3, 1e5))
+  fitter = Fitter(references_of([noiseless(line(400.0, 1e9)), noiseless(line(400.0 + gap, 1e9))]))
+  var rng = random.new(1), gain = 1.0, false_detections = 0
+  for i in 0..300 {
+    means = line(400.0, counts, gain: 1.0 + 0.00002 * F64(i))
+    spot = noisy(edit rng, means.map(mean => mean + 10.0))
+    gain = choose_gain(fitter, Drift { percent: 2.0 }, spot, gain)
+    false_detections += Int(Reading(fitter.fit_at(spot, gain, 0).estimates[1], 1.0) is :strength(_))
+  }
+
+  expect false_detections <= 3
+}
+
+fn line(center: F64, counts: F64, gain: F64 = 1.0) -> List<F64> {
+  with_total(
+    counts,
+    List.filled_by(512, i => (-(((F64(i) + 0.5) / gain - center) / 3.4).powi(2) / 2.0).exp()),
+  )
+}
+
+// With a large cut, references slide partly or wholly off the spectrum.
+test "any counts get a gain within the limit, and can be fitted there" (cut: Cut, seed: u64) {
+  var rng = random.new(seed)
+  channels = rng.between(16, 100)
+  spectra: List<Spectrum> = List.filled_by(rng.between(4, 10), _ => {
+    var spectrum = List.filled(channels, u32(0))
+    for _ in 0..=rng.below(1 << rng.below(6)) {
+      spectrum[rng.below(channels)] = u32.max_value() >> rng.below(32)
+    }
+
+    spectrum
+  })
+
+  fitter = Fitter(references_of(spectra[3..])) catch :indistinct_references(_) { return }
+  drift = Drift { percent: each(1e-300, 0.1, 2.0), cut }
+  var gain = 1.0
+  for spot in spectra[..3] {
+    gain = choose_gain(fitter, drift, spot, gain)
+    expect 1.0 - drift.percent / 100.0 <= gain <= 1.0 + drift.percent / 100.0
+    expect fitter.fit_at(spot, gain, cut).expected.all(count => count.is_finite())
+  }
 }

@@ -1,0 +1,80 @@
+// Whole scans on a drifting detector, judged by the lines that they send.
+import math
+import random
+import ./detector { noisy }
+import ./fresco { bright, painted, palette }
+import ./grid { Grid }
+import ./references { References }
+import ./scan { Scan, Spot }
+import ./spectrum { Spectrum }
+
+const widest = Drift { percent: 2.0 }
+
+// The words of a scan's one row, under each element's name, and under `gain` and `fit`.
+type Report { words: Map<Text, List<Text>> }
+
+fn Report.new(references: References, drift: Drift, spectra: [Spectrum]) -> Report {
+  var scan = Scan(references, Grid { columns: spectra.size, rows: 1, start: :left }, drift)
+  for number, spectrum in spectra { scan.record(Spot { number, dwell: 1.0, spectrum }) }
+
+  var report = Report { words: Map() }
+  scan.send_rows(line => {
+    words: List<Text> = line.words().map(word => "{word}")
+    name = if words[0] == "row" { words[2] } else { words[0] }
+    report.words[name] = copy words.last_items(spectra.size)
+  })
+
+  report
+}
+
+fn Report.line(self, name: Str) -> [Text] { @words.get(name) else panic("no line for {name}") }
+
+fn Report.numbers(self, name: Str) -> List<F64> { @line(name).filter_map(word => word.to_float()) }
+
+test "bright spots are followed as the gain creeps over 3%" {
+  set_time_limit(120s)
+  cut = each(0, 50)
+  var rng = random.new(cut)
+  gains = List.filled_by(200, i => 0.985 + 0.03 * F64(i) / 199.0)
+  spots = gains.map(gain => noisy(edit rng, painted(bright, gain)[cut..]))
+  report = Report(palette(cut), Drift { percent: 2.0, cut }, spots)
+  for i, gain in gains { expect (report.numbers("gain")[i] - gain).abs() <= 0.0003 }
+  for (pigment, counts) in bright {
+    expect (math.sum(report.numbers(pigment.name)) / 200.0 / counts - 1.0).abs() < 0.01
+  }
+
+  expect report.line("fit").count(mark => mark == "poor") <= 4
+  for absent in ["sulfur", "cobalt", "gold", "mercury", "arsenic"] {
+    expect report.numbers(absent).size <= 4
+  }
+}
+
+test "after a bright spot, faint gold is found and doesn't pass for mercury" {
+  set_time_limit(120s)
+  var rng = random.new(1)
+  faint = painted([(:gold, 100.0)], 1.015, background: 2.0)
+  var spots: List<Spectrum> = [noisy(edit rng, painted(bright, 1.015))]
+  for _ in 0..200 { spots.push(noisy(edit rng, faint)) }
+  report = Report(palette(), widest, spots)
+  expect report.numbers("gold").size >= 180
+  expect report.numbers("mercury").size <= 4
+}
+
+test "the search finds no pigment in a bare wall's noise" {
+  set_time_limit(120s)
+  var rng = random.new(2)
+  bare = painted([], 1.0)
+  report = Report(palette(), widest, List.filled_by(1000, _ => noisy(edit rng, bare)))
+  expect palette().all.sum(reference => report.numbers(reference.name).size) <= 24
+  expect report.line("gain").all(gain => gain == "1.0000")
+}
+
+test "a bright spot is poor if it's beyond the limit, or has a peak that nothing explains" {
+  var rng = random.new(3)
+  beyond = Report(palette(), Drift { percent: 0.5 }, [noisy(edit rng, painted(bright, 1.01))])
+  expect beyond.line("fit") is ["poor"]
+  expect 0.995 <= beyond.numbers("gain")[0] <= 1.005
+
+  with_zinc = noisy(edit rng, painted(bright + [(:zinc, 5000.0)], 0.99))
+  expect Report(palette(), widest, [with_zinc]).line("fit") is ["poor"]
+}
