@@ -51,4 +51,4 @@ None.
   reference's peak width at the last channel. The last good gain itself may be one of the two.
 - A gain is rounded only when it's printed.
 - Counts that a gain moves past either end of the spectrum still count toward a strength. An element
-  with none left inside is `nd`.
+  with less than 1% left inside is `nd`.

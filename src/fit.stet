@@ -20,6 +20,10 @@ const outlier_deviations = 3.0
 // background. Otherwise its error would be so large that it was never detected.
 const min_distinct_share = 0.01
 
+// With less of a reference left on the spectrum, a stray count under its tail would read as a huge
+// strength.
+const min_share_inside = 0.01
+
 type Amount = F64 where 0.0 <= it < F64.infinity()
 
 // A handful of counts says too little about its own scatter. This is the error of nine counts on
@@ -104,7 +108,14 @@ pub fn Fitter.fit(self, spectrum: Spectrum) -> Fit {
 pub fn Fitter.fit_at(self, spectrum: Spectrum, gain: F64, cut: Cut) -> Fit {
   if gain == 1.0 { return @fit(spectrum) }
 
-  Fitter { ..self, shapes: @shapes.map(shape => stretch(shape, gain, cut)) }.fit(spectrum)
+  Fitter { ..self, shapes: @shapes_at(gain, cut) }.fit(spectrum)
+}
+
+pub fn Fitter.shapes_at(self, gain: F64, cut: Cut) -> List<List<F64>> {
+  @shapes.map(shape => {
+    inside = stretch(shape, gain, cut)
+    if math.sum(inside) >= min_share_inside { inside } else { List.filled(@channels, 0.0) }
+  })
 }
 
 fn Fitter.fit_with_variances(self, counts: [F64], variances: [F64]) -> Fit {

@@ -377,5 +377,11 @@ test "counts that drift off the spectrum still count, until none are left to mea
   expect fitting.fit_at(spot, each(0.98, 1.02), 8000).estimates[0].counts == 0.0
 }
 
+test "the last of a tail doesn't explain a spike at the spectrum's end" {
+  fitting = Fitter(references_of([[0, 0, 0, 0, 0, 0, 0, 0, 0, 0, 0, 1, 1000, 1, 0, 0]]))
+  spot: Spectrum = [0, 0, 0, 0, 0, 0, 0, 0, 0, 0, 0, 0, 0, 0, 0, 900]
+  expect fitting.fit_at(spot, 1.0005, 8000).estimates[0].counts == 0.0
+}
+
 expect Fitter(References()) fails :no_references
 expect fitter().fit(List.filled(511, u32(1))) fails :wrong_channels(512)
