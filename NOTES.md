@@ -47,8 +47,9 @@ None.
 - A spot settles its own gain unless it's faint and the last good gain explains it about as well as
   any. It's faint if its elements together are less than 20 standard errors from zero.
 - Two gains explain a spot about equally well if their chi-squares are within 16, after adding 9 for
-  each element that a gain needs. They're far apart if they differ by a quarter of the narrowest
-  reference's peak width at the last channel. The last good gain itself may be one of the two.
+  each element that a gain needs. The last good gain itself wins such a tie in a bright spot only if
+  it needs other elements and is far apart: by a quarter of the narrowest reference's peak width, at
+  the last channel.
 - A gain is rounded only when it's printed.
 - Counts that a gain moves past either end of the spectrum still count toward a strength. An element
   with less than 1% left inside is `nd`.

@@ -41,6 +41,10 @@ fn pick(unchanged: Trial, tops: [Trial], far: F64) -> F64 {
     else panic("the best ties with itself")
 
   is_clearly_better = unchanged.score < best.score - tie
-  is_near = (own.gain - unchanged.gain).abs() < far
-  if is_clearly_better or (own.score >= bright and is_near) { own.gain } else { unchanged.gain }
+  are_rivals = (own.gain - unchanged.gain).abs() >= far and own.elements != unchanged.elements
+  if is_clearly_better or (own.score >= bright and not are_rivals) {
+    own.gain
+  } else {
+    unchanged.gain
+  }
 }

@@ -5,7 +5,9 @@ import ./reading { Reading }
 import ./stretch { Cut }
 import ./tube { with_total }
 
-fn scored(gain: F64, score: F64) -> Trial { Trial { gain, score, step: none } }
+fn scored(gain: F64, score: F64, element: Int = 0) -> Trial {
+  Trial { gain, elements: [element], score, step: none }
+}
 
 test "a faint spot keeps the last good gain, unless its own is clearly better" {
   own = each(1.0005, 1.015)
@@ -14,14 +16,15 @@ test "a faint spot keeps the last good gain, unless its own is clearly better" {
 }
 
 test "a bright spot follows the slightest creep" {
-  expect pick(scored(1.0, 399.9), [scored(1.0001, 400.0)], far: 0.001) == 1.0001
+  own = each(1.0001, 1.002)
+  expect pick(scored(1.0, 399.9), [scored(own, 400.0)], far: 0.001) == own
 }
 
 test "of far gains that tie, the nearest to the last good one wins, even if it's that one" {
   tops = [scored(0.985, 1016.0), scored(1.0, 999.0), scored(1.015, 1000.0)]
   expect pick(scored(1.001, 0.0), tops, far: 0.001) == 1.015
   expect pick(scored(0.999, 0.0), tops, far: 0.001) == 0.985
-  expect pick(scored(1.01, 1000.0), tops, far: 0.001) == 1.01
+  expect pick(scored(1.01, 1000.0, element: 1), tops, far: 0.001) == 1.01
 }
 
 test "any element's gain is found after any jump" {

@@ -41,7 +41,7 @@ pub fn Subject.new(fitter: Fitter, drift: Drift, counts: [F64]) -> Subject {
 
 // The score is how far the elements lower chi-square, less their price. `step` is the change of
 // gain that looks best from here, if one is worth making.
-pub data Trial { gain: F64, score: F64, step: F64? }
+pub data Trial { gain: F64, elements: List<Int>, score: F64, step: F64? }
 
 // Returns the best trial on the way up from `start`.
 pub fn Subject.climb(self, start: Trial) -> Trial {
@@ -68,7 +68,8 @@ pub fn Subject.try_gain(self, gain: F64) -> Trial {
     .sorted_by(i => amounts[i] * all.gram[i][i].sqrt())
   present = all.worth_their_price(faintest_first, free: [])
   score = all.explained(present) - element_price * F64(present.size)
-  if present.is_empty() { return Trial { gain, score, step: none } }
+  elements = present.sorted()
+  if present.is_empty() { return Trial { gain, elements, score, step: none } }
 
   // This is a step of Gauss and Newton's method, in which the change of gain is one more unknown.
   // It takes over from any element that was only standing in for it.
@@ -77,7 +78,7 @@ pub fn Subject.try_gain(self, gain: F64) -> Trial {
   needed = sloped.worth_their_price(List.filled_by(change, i => i), free: [change])
   step = sloped.solve(needed + [change])[change]
   promise = step * step * sloped.gram[change][change]
-  Trial { gain, score, step: if promise > min_promise { step } else { none } }
+  Trial { gain, elements, score, step: if promise > min_promise { step } else { none } }
 }
 
 fn Subject.weigh(self, shape: [F64]) -> List<F64> { @remover.remove(multiply(shape, @scales)) }

@@ -28,5 +28,5 @@ test "noise seldom scores or moves the gain" {
   (fitter, bare) = (Fitter(palette()), painted([], 1.0, background: each(0.0, 0.2, 20.0, 2000.0)))
   var rng = random.new(1)
   tops = List.filled_by(50, _ => climbed(fitter, noisy(edit rng, bare), from: 1.01))
-  expect tops.count(top => top != Trial { gain: 1.01, score: 0.0, step: none }) <= 3
+  expect tops.count(top => top != Trial { gain: 1.01, elements: [], score: 0.0, step: none }) <= 3
 }
