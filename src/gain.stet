@@ -1,7 +1,7 @@
 // Chooses the gain that a spot is fitted at, by the rules in NOTES.md.
 import ./drift { Drift }
 import ./fit { Fitter }
-import ./guess
+import ./guess { Guess }
 import ./refusal { Refusal }
 import ./spectrum { Spectrum }
 import ./trial { Subject, Trial }
@@ -22,14 +22,17 @@ pub fn choose_gain(fitter: Fitter, drift: Drift, spectrum: Spectrum, last_good: 
 
   subject = Subject(fitter, drift, spectrum.map(count => F64(count)))
   far = F64(fitter.narrowest_peak) / 4.0 / F64(fitter.channels + drift.cut)
-  unchanged = subject.try_gain(last_good)
-  var tops: List<Trial> = [subject.climb(unchanged)]
-  for gain in guess.likely_gains(fitter, subject, spacing: far) {
-    if tops.size < max_climbs and tops.all(top => (top.gain - gain).abs() >= far) {
-      tops.push(subject.climb(subject.try_gain(gain)))
+  var tops = List<Trial>(), goal = 0.0
+  for Guess { gain, slack, .. } in guess.likely_gains(fitter, subject, spacing: far) {
+    if tops.size < max_climbs and tops.all(top => (top.gain - gain).abs() > slack) {
+      top = subject.climb(subject.try_gain(gain), goal)
+      goal = max(goal, top.score - tie)
+      tops.push(top)
     }
   }
 
+  unchanged = subject.try_gain(last_good)
+  tops.push(subject.climb(unchanged, goal))
   pick(unchanged, tops, far)
 }
 

@@ -6,7 +6,7 @@ import ./stretch { Cut }
 import ./tube { with_total }
 
 fn scored(gain: F64, score: F64, element: Int = 0) -> Trial {
-  Trial { gain, elements: [element], score, step: none }
+  Trial { gain, elements: [element], score }
 }
 
 test "a faint spot keeps the last good gain, unless its own is clearly better" {

@@ -1,6 +1,7 @@
 // Guesses where a spot's gain might be, by sliding each reference over it alone. That's far cheaper
 // than a trial, so it can look everywhere within the limit.
 import ./fit { Fitter }
+import ./spectrum { peak_width }
 import ./stretch { moved }
 import ./trial { Subject }
 import ./vectors { multiply }
@@ -11,40 +12,53 @@ const min_match = 6.0
 // A gain that explains the spot has to account for its brightest peaks.
 const min_share_of_best = 0.1
 
-// A reference's channels are used if they reach this share of its highest.
+// A reference's channels are used if they reach this share of its highest. If very many do, the
+// highest of them are enough to place it.
 const min_height = 0.02
+const max_channels_used = 512
 
-// `matched` is about how far the reference lowers chi-square.
-type Guess { gain: F64, matched: F64 }
+// `matched` is about how far the reference lowers chi-square. It does nearly as well at any gain
+// within `slack` of this one.
+pub data Guess { gain: F64, slack: F64, matched: F64 }
 
 // Returns the gain that suits each of the brightest elements, starting with the best match.
-pub fn likely_gains(fitter: Fitter, subject: Subject, spacing: F64) -> List<F64> {
+pub fn likely_gains(fitter: Fitter, subject: Subject, spacing: F64) -> List<Guess> {
   drift = subject.drift
   reach = (drift.percent / 100.0 / spacing).ceil().to_int() else panic("the spacing isn't zero")
   gains = List.filled_by(2 * reach + 1, i => drift.nearest_allowed(1.0 + F64(i - reach) * spacing))
-  guesses =
-    fitter.shapes.map(shape => slide(shape, subject, gains)).sorted_by(guess => -guess.matched)
-  least = max(min_match, min_share_of_best * guesses[0].matched)
-  guesses.filter(guess => guess.matched >= least).map(guess => guess.gain)
+  guesses = fitter.shapes.map(shape => {
+    matches = slide(shape, subject, gains)
+    best = matches.find_max_by(matched => matched) else panic("1 is always among the gains")
+    Guess {
+      gain: gains[best],
+      slack: spacing * F64(peak_width(matches)) / 4.0,
+      matched: matches[best],
+    }
+  })
+
+  ranked = guesses.sorted_by(guess => -guess.matched)
+  ranked.filter(guess => guess.matched >= max(min_match, min_share_of_best * ranked[0].matched))
 }
 
-fn slide(shape: [F64], subject: Subject, gains: [F64]) -> Guess {
+// Returns how well a shape matches the spot at each gain.
+fn slide(shape: [F64], subject: Subject, gains: [F64]) -> List<F64> {
   highest = shape.max() else panic("a spectrum has channels")
-  tops = List.filled_by(shape.size, i => i).filter(i => shape[i] >= min_height * highest)
+  tall = List
+    .filled_by(shape.size, i => i)
+    .filter(i => shape[i] >= min_height * highest)
+    .sorted_by(i => -shape[i])
   pulls = multiply(subject.residue, subject.scales)
   weights = multiply(subject.scales, subject.scales)
-  guesses = gains.map(gain => {
+  gains.map(gain => {
     var pull = 0.0, weight = 0.0
-    for channel in tops {
+    for channel in tall.first_items(max_channels_used) {
       center = moved(F64(channel) + 0.5, gain, subject.drift.cut)
       pull += shape[channel] * value_at(pulls, center)
       weight += shape[channel].powi(2) * value_at(weights, center)
     }
 
-    Guess { gain, matched: if pull > 0.0 { pull * pull / weight } else { 0.0 } }
+    if pull > 0.0 { pull * pull / weight } else { 0.0 }
   })
-
-  guesses.max_by(guess => guess.matched) else panic("1 is always among the gains")
 }
 
 // Draws a line between the channels' centers. There's nothing past the spectrum's ends.

@@ -17,6 +17,9 @@ const element_price = 9.0
 const min_promise = 0.01
 const max_steps = 8
 
+// From low on a peak's side, a climb can add several times what its first step promises.
+const optimism = 4.0
+
 // A spot that's ready for trials. All of them weigh its channels alike, so their scores compare.
 pub type Subject {
   fitter: read Fitter,
@@ -40,15 +43,16 @@ pub fn Subject.new(fitter: Fitter, drift: Drift, counts: [F64]) -> Subject {
 }
 
 // The score is how far the elements lower chi-square, less their price. `step` is the change of
-// gain that looks best from here, if one is worth making.
-pub data Trial { gain: F64, elements: List<Int>, score: F64, step: F64? }
+// gain that looks best from here, and `promise` is about what it would add to the score.
+pub data Trial { gain: F64, elements: List<Int>, score: F64, step: F64 = 0.0, promise: F64 = 0.0 }
 
-// Returns the best trial on the way up from `start`.
-pub fn Subject.climb(self, start: Trial) -> Trial {
+// Returns the best trial on the way up from `start`. It gives up if `goal` is out of reach.
+pub fn Subject.climb(self, start: Trial, goal: F64) -> Trial {
   var best = start, latest = start
   for _ in 0..max_steps {
-    step = latest.step else break
-    gain = @drift.nearest_allowed(latest.gain + step)
+    if latest.promise < min_promise or latest.score + optimism * latest.promise < goal { break }
+
+    gain = @drift.nearest_allowed(latest.gain + latest.step)
     if gain == latest.gain { break }
 
     latest = @try_gain(gain)
@@ -59,7 +63,7 @@ pub fn Subject.climb(self, start: Trial) -> Trial {
 }
 
 pub fn Subject.try_gain(self, gain: F64) -> Trial {
-  peaks = @fitter.shapes.map(shape => @weigh(stretch(shape, gain, @drift.cut)))
+  peaks = @fitter.shapes_at(gain, @drift.cut).map(shape => @weigh(shape))
   all = Equations(peaks, @residue)
   amounts = nonnegative.solve(all.gram, all.target)
   faintest_first = List
@@ -69,7 +73,7 @@ pub fn Subject.try_gain(self, gain: F64) -> Trial {
   present = all.worth_their_price(faintest_first, free: [])
   score = all.explained(present) - element_price * F64(present.size)
   elements = present.sorted()
-  if present.is_empty() { return Trial { gain, elements, score, step: none } }
+  if present.is_empty() { return Trial { gain, elements, score } }
 
   // This is a step of Gauss and Newton's method, in which the change of gain is one more unknown.
   // It takes over from any element that was only standing in for it.
@@ -78,7 +82,7 @@ pub fn Subject.try_gain(self, gain: F64) -> Trial {
   needed = sloped.worth_their_price(List.filled_by(change, i => i), free: [change])
   step = sloped.solve(needed + [change])[change]
   promise = step * step * sloped.gram[change][change]
-  Trial { gain, elements, score, step: if promise > min_promise { step } else { none } }
+  Trial { gain, elements, score, step, promise }
 }
 
 fn Subject.weigh(self, shape: [F64]) -> List<F64> { @remover.remove(multiply(shape, @scales)) }

@@ -9,7 +9,7 @@ fn climbed(
   drift: Drift = Drift { percent: 2.0 },
 ) -> Trial {
   subject = Subject(fitter, drift, spectrum.map(count => F64(count)))
-  subject.climb(subject.try_gain(from))
+  subject.climb(subject.try_gain(from), goal: 0.0)
 }
 
 test "a climb from half a peak away ends within a hundredth of a channel" {
@@ -28,5 +28,5 @@ test "noise seldom scores or moves the gain" {
   (fitter, bare) = (Fitter(palette()), painted([], 1.0, background: each(0.0, 0.2, 20.0, 2000.0)))
   var rng = random.new(1)
   tops = List.filled_by(50, _ => climbed(fitter, noisy(edit rng, bare), from: 1.01))
-  expect tops.count(top => top != Trial { gain: 1.01, elements: [], score: 0.0, step: none }) <= 3
+  expect tops.count(top => top != Trial { gain: 1.01, elements: [], score: 0.0 }) <= 3
 }
