@@ -12,6 +12,11 @@ pub fn Drift.is_followed(self) -> Bool { @percent > 0.0 }
 
 pub fn Drift.nearest_allowed(self, gain: F64) -> F64 {
   require not gain.is_nan()
+  claim @allows(result)
 
   gain.clamp(1.0 - @percent / 100.0, 1.0 + @percent / 100.0)
+}
+
+pub spec fn Drift.allows(self, gain: F64) -> Bool {
+  1.0 - @percent / 100.0 <= gain <= 1.0 + @percent / 100.0
 }

@@ -18,12 +18,19 @@ const max_climbs = 8
 
 // `last_good` is the gain of the scan's last good spot.
 pub fn choose_gain(fitter: Fitter, drift: Drift, spectrum: Spectrum, last_good: F64) -> F64 {
+  proved require drift.allows(last_good)
+  claim succeeds == (spectrum.size == fitter.channels)
+  claim if succeeds { drift.allows(result) }
+
   if spectrum.size != fitter.channels { fail Refusal.wrong_channels(fitter.channels) }
+  if not drift.is_followed() { return 1.0 }
 
   subject = Subject(fitter, drift, spectrum.map(count => F64(count)))
   far = F64(fitter.narrowest_peak) / 4.0 / F64(fitter.channels + drift.cut)
   var tops = List<Trial>(), goal = 0.0
   for Guess { gain, slack, .. } in guess.likely_gains(fitter, subject, spacing: far) {
+    invariant every top in tops { drift.allows(top.gain) }
+
     if tops.size < max_climbs and tops.all(top => (top.gain - gain).abs() > slack) {
       top = subject.climb(subject.try_gain(gain), goal)
       goal = max(goal, top.score - tie)
@@ -37,6 +44,8 @@ pub fn choose_gain(fitter: Fitter, drift: Drift, spectrum: Spectrum, last_good: 
 }
 
 fn pick(unchanged: Trial, tops: [Trial], far: F64) -> F64 {
+  claim identical(result, unchanged.gain) or any top in tops { identical(result, top.gain) }
+
   best = tops.max_by(top => top.score) else panic("there's always a climb")
   own = tops
       .filter(top => top.score >= best.score - tie)

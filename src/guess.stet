@@ -23,21 +23,24 @@ pub data Guess { gain: F64, slack: F64, matched: F64 }
 
 // Returns the gain that suits each of the brightest elements, starting with the best match.
 pub fn likely_gains(fitter: Fitter, subject: Subject, spacing: F64) -> List<Guess> {
+  claim every guess in result { subject.drift.allows(guess.gain) }
+
   drift = subject.drift
   reach = (drift.percent / 100.0 / spacing).ceil().to_int() else panic("the spacing isn't zero")
   gains = List.filled_by(2 * reach + 1, i => drift.nearest_allowed(1.0 + F64(i - reach) * spacing))
-  guesses = fitter.shapes.map(shape => {
-    matches = slide(shape, subject, gains)
-    best = matches.find_max_by(matched => matched) else panic("1 is always among the gains")
-    Guess {
-      gain: gains[best],
-      slack: spacing * F64(peak_width(matches)) / 4.0,
-      matched: matches[best],
-    }
-  })
-
+  prove every gain in gains { drift.allows(gain) }
+  guesses = fitter.shapes.map(shape => best_guess(slide(shape, subject, gains), gains, spacing))
+  prove every guess in guesses { drift.allows(guess.gain) }
   ranked = guesses.sorted_by(guess => -guess.matched)
   ranked.filter(guess => guess.matched >= max(min_match, min_share_of_best * ranked[0].matched))
+}
+
+fn best_guess(matches: [F64], gains: [F64], spacing: F64) -> Guess {
+  claim any gain in gains { identical(result.gain, gain) }
+
+  best = matches.find_max_by(matched => matched) else panic("1 is always among the gains")
+  slack = spacing * F64(peak_width(matches)) / 4.0
+  Guess { gain: gains[best], slack, matched: matches[best] }
 }
 
 // Returns how well a shape matches the spot at each gain.

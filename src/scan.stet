@@ -21,6 +21,7 @@ pub type Scan {
   last_good_gain: F64 = 1.0,
   pub readonly rows: RowBuilder<Cell>,
 }
+  claim @drift.allows(@last_good_gain)
 
 pub fn Scan.new(references: References, grid: Grid, drift: Drift) -> Scan {
   claim succeeds == (Fitter(references) succeeds)
@@ -42,7 +43,9 @@ pub spec fn Scan.is_for(self, references: References) -> Bool {
     and identical(@fitter, fitter)
 }
 
-pub spec fn Scan.is_new(self, grid: Grid) -> Bool { identical(@rows, RowBuilder.new<Cell>(grid)) }
+pub spec fn Scan.is_new(self, grid: Grid) -> Bool {
+  identical(@rows, RowBuilder.new<Cell>(grid)) and @last_good_gain == 1.0
+}
 
 pub fn Scan.record(edit self, spot: Spot) {
   claim succeeds == (old self).accepts(spot)
@@ -51,14 +54,9 @@ pub fn Scan.record(edit self, spot: Spot) {
   }
 
   claim if fails { identical(self, old self) }
-  claim @names == old @names, identical(@fitter, old @fitter)
+  claim @names == old @names, identical(@fitter, old @fitter), identical(@drift, old @drift)
 
-  gain = if @drift.is_followed() {
-    choose_gain(@fitter, @drift, spot.spectrum, @last_good_gain)
-  } else {
-    1.0
-  }
-
+  gain = choose_gain(@fitter, @drift, spot.spectrum, @last_good_gain)
   fit = @fitter.fit_at(spot.spectrum, gain, @drift.cut)
   readings = fit.estimates.map(estimate => Reading(estimate, spot.dwell))
   mark = quality.judge(spot.spectrum, fit.expected, fit.background)
@@ -71,12 +69,20 @@ pub spec fn Scan.accepts(self, spot: Spot) -> Bool {
     and @rows.next_spot <= spot.number < @rows.grid.spot_count()
 }
 
-// Whether this scan has the cells of an earlier one, and just this spot's besides.
+// Whether this scan has the cells of an earlier one, and just this spot's besides. Earlier spots
+// reach its cell only through the last good gain, which a poor spot leaves alone.
 pub spec fn Scan.adds(self, earlier: Scan, spot: Spot) -> Bool {
   @rows.grid == earlier.rows.grid
     and @rows.next_spot == spot.number + 1
     and @rows.recorded.get(spot.number) is some(cell)
     and cell.is_from(spot, @fitter, @drift)
+    and @drift.allows(cell.gain)
+    and choose_gain(@fitter, @drift, spot.spectrum, earlier.last_good_gain) returns gain
+    and identical(cell.gain, gain)
+    and identical(
+      @last_good_gain,
+      if cell.quality is :good { gain } else { earlier.last_good_gain },
+    )
     and identical(@rows.recorded, earlier.rows.recorded.with_entry(spot.number, cell))
 }
 

@@ -13,7 +13,7 @@ pub type Session {
   scan: Scan? = none,
   line_number: Int = 0,
 }
-  claim if @scan is some(open) { open.is_for(@references) }
+  claim if @scan is some(open) { open.is_for(@references) and identical(open.drift, @drift) }
 
 pub fn Session.new() -> Session { Session { references: References() } }
 
@@ -32,6 +32,13 @@ pub fn Session.handle<E>(edit self, line: [u8], send: fn(Str) fails E) -> Next f
     @references.adds(old @references, reference)
   } else {
     identical(@references, old @references)
+  }
+
+  // A drift holds until another replaces it, which can only be between scans.
+  claim if old @scan is none and command.parse(line) returns :drift(drift) {
+    identical(@drift, drift)
+  } else {
+    identical(@drift, old @drift)
   }
 
   // A scan opens if the references allow it. It starts empty, on the grid that was asked for.

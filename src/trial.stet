@@ -30,6 +30,8 @@ pub type Subject {
 }
 
 pub fn Subject.new(fitter: Fitter, drift: Drift, counts: [F64]) -> Subject {
+  claim identical(result.drift, drift)
+
   // No fit has predicted the noise yet. A channel's neighbors say if it just came out low.
   reach = fitter.narrowest_peak.ceil_div(2)
   scales = List.filled_by(counts.size, i => {
@@ -48,6 +50,8 @@ pub data Trial { gain: F64, elements: List<Int>, score: F64, step: F64 = 0.0, pr
 
 // Returns the best trial on the way up from `start`. It gives up if `goal` is out of reach.
 pub fn Subject.climb(self, start: Trial, goal: F64) -> Trial {
+  claim if @drift.allows(start.gain) { @drift.allows(result.gain) }
+
   var best = start, latest = start
   for _ in 0..max_steps {
     if latest.promise < min_promise or latest.score + optimism * latest.promise < goal { break }
@@ -63,6 +67,9 @@ pub fn Subject.climb(self, start: Trial, goal: F64) -> Trial {
 }
 
 pub fn Subject.try_gain(self, gain: F64) -> Trial {
+  proved require @drift.allows(gain)
+  claim identical(result.gain, gain)
+
   peaks = @fitter.shapes_at(gain, @drift.cut).map(shape => @weigh(shape))
   all = Equations(peaks, @residue)
   amounts = nonnegative.solve(all.gram, all.target)
