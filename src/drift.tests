@@ -2,8 +2,9 @@
 import math
 import random
 import ./detector { noisy }
-import ./fresco { bright, painted, palette }
+import ./fresco { Pigment, bright, painted, palette }
 import ./grid { Grid }
+import ./labs { draw_scale }
 import ./references { References }
 import ./scan { Scan, Spot }
 import ./spectrum { Spectrum }
@@ -77,4 +78,42 @@ test "a bright spot is poor if it's beyond the limit, or has a peak that nothing
 
   with_zinc = noisy(edit rng, painted(bright + [(:zinc, 5000.0)], 0.99))
   expect Report(palette(), widest, [with_zinc]).line("fit") is ["poor"]
+}
+
+test "a poor or refused spot leaves the others as if it had been skipped" (seed: u64) {
+  set_time_limit(120s)
+  var rng = random.new(seed)
+  var troubled = Scan(palette(), Grid { columns: 1, rows: 6, start: :left }, widest)
+  var calm = copy troubled
+  for number in 0..6 {
+    expect troubled.record(draw_spot(edit rng, -1, bright)) fails :outside_grid(_)
+
+    is_poor = rng.chance(0.4)
+    paint = if is_poor {
+      bright + [(:zinc, 5000.0)]
+    } else {
+      [(Pigment.iron, draw_scale(edit rng, 1.0, 1e4))]
+    }
+
+    spot = draw_spot(edit rng, number, paint)
+    troubled.record(spot)
+    row = sent(edit troubled)
+    if is_poor {
+      expect row.ends_with("poor\n")
+    } else {
+      calm.record(spot)
+      expect sent(edit calm).ends_with(row)
+    }
+  }
+}
+
+fn draw_spot(edit rng: random.Rng, number: Int, paint: [(Pigment, F64)]) -> Spot {
+  means = painted(paint, gain: 0.98 + 0.04 * rng.float())
+  Spot { number, dwell: 1.0, spectrum: noisy(edit rng, means) }
+}
+
+fn sent(edit scan: Scan) -> Text {
+  var text = ""
+  scan.send_rows(line => text.add(line))
+  text
 }

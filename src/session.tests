@@ -15,7 +15,16 @@ const channels = 32
 data Paint { strengths: List<Int>, has_stranger: Bool }
 
 type Small = Int where 1 <= it <= 4
-data Plan { columns: Small, rows: Small, starts_left: Bool, adds_reference: Bool }
+type WholePercent = Int where 0 <= it <= 2
+
+// `new_drift` is a limit to send before the scan, though these spots haven't drifted.
+data Plan {
+  columns: Small,
+  rows: Small,
+  starts_left: Bool,
+  adds_reference: Bool,
+  new_drift: WholePercent?,
+}
 
 fn counts_text(counts: [Int]) -> Text { counts.map(count => "{count}").join(" ") }
 
@@ -54,7 +63,7 @@ fn walk(plan: Plan) -> List<(Int, Int)> {
   stops
 }
 
-type Wall { elements: Size, cells: List<List<Paint?>>, rows_sent: Int = 0 }
+type Wall { elements: Size, is_following: Bool, cells: List<List<Paint?>>, rows_sent: Int = 0 }
 
 // Returns the lines that are still owed for the rows above `end`.
 fn Wall.lines_until(edit self, end: Int) -> Text {
@@ -69,6 +78,11 @@ fn Wall.lines_until(edit self, end: Int) -> Text {
       text.add("row {row} {Element.all[i].name} {strengths.join(" ")}\n")
     }
 
+    if @is_following {
+      gains: List<Text> = @cells[row].map(cell => if cell is none { "-" } else { "1.0000" })
+      text.add("gain {row} {gains.join(" ")}\n")
+    }
+
     marks: List<Text> = @cells[row].map(cell => {
       paint = cell else return "-"
       if paint.has_stranger { "poor" } else { "good" }
@@ -81,7 +95,7 @@ fn Wall.lines_until(edit self, end: Int) -> Text {
   text
 }
 
-type Client { session: Session, lines_sent: Int = 0 }
+type Client { session: Session, lines_sent: Int = 0, is_following: Bool = false }
 
 fn Client.say(edit self, line: Str) -> (Text, Next) {
   var replies = ""
@@ -124,7 +138,7 @@ fn Client.scan(edit self, edit rng: Rng, plan: Plan, elements: Size) {
   stops = walk(plan)
   skip_chance = rng.float().powi(2)
   cells = List.filled(plan.rows, List<Paint?>.filled(plan.columns, none))
-  var wall = Wall { elements, cells }, passed = 0
+  var wall = Wall { elements, is_following: @is_following, cells }, passed = 0
   for number, (row, column) in stops {
     while rng.chance(0.4) { @send_bad_spot(edit rng, passed, stops.size) }
     if rng.chance(skip_chance) { continue }
@@ -147,6 +161,11 @@ test "each reply is the model's, through skips, refusals and several scans" (
 ) {
   var rng = random.new(seed), client = Client { session: Session() }, elements = 0
   for plan in plans {
+    if plan.new_drift is some(percent) {
+      expect client.say("drift {percent}") == ("ok\n", :go_on)
+      client.is_following = percent > 0
+    }
+
     if elements == 0 or plan.adds_reference {
       expect client.say(reference_line(Element.all[elements])) == ("ok\n", :go_on)
       elements += 1
