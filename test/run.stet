@@ -15,6 +15,7 @@ fn main() {
 
   _ = tasks.map_index(8, client => scan_the_largest_spectra(port, element: 9 * client))
   scan_the_largest_grid(port)
+  follow_the_widest_drift(port)
 
   // On Windows, :term is a kill.
   stopped = exec.stop(server, :term, 10s)
@@ -43,6 +44,20 @@ fn scan_the_largest_spectra(port: net.Port, element: Int) {
 fn one_peak(element: Int, peak: Int, floor: Int, slope: Int = 0) -> Text {
   top = 128 * element + 64
   List.filled_by(8192, i => " {if i == top { peak } else { floor + slope * i }}").join("")
+}
+
+// With the largest cut, 2% is over 300 channels, and each peak has just one. The spot's is 8
+// channels above the last reference's. Others explain it too, at gains that are further from 1.
+fn follow_the_widest_drift(port: net.Port) {
+  var request = "drift 2 8192\n", expected = "ok\n".repeat(66)
+  for i in 0..64 {
+    request.add("reference E{i}{one_peak(i, peak: 1, floor: 0)}\n")
+    expected.add("row 0 E{i} {if i == 63 { "1000" } else { "nd" }}\n")
+  }
+
+  stretched = "{" 0".repeat(8136)} 2998530 1470{" 0".repeat(54)}"
+  request.add("scan 1 1 left\nspot 0 3000{stretched}\nend\n")
+  check(port, request, "{expected}gain 0 1.0005\nfit 0 good\ndone\n")
 }
 
 // The first two rows are measured, and the strengths count up along the probe's path. The other
