@@ -48,6 +48,7 @@ network. Keep reading replies while you send.
 | Command | Meaning | Reply |
 |-|-|-|
 | `reference NAME COUNTS…` | Adds an element's spectrum, for all later scans on this connection. Only the shape of its peaks matters. | `ok` |
+| `drift PERCENT`, `drift PERCENT CUT` | Follows the detector's drift (see below) in all later scans on this connection. It can't come during a scan. | `ok` |
 | `scan COLUMNS ROWS SIDE` | Opens a scan that starts at the top `left` or `right` corner, and turns at the end of each row. | `ok` |
 | `spot NUMBER SECONDS COUNTS…` | Gives one spot's spectrum and live time. Spots are numbered from 0 along the probe's path, and must rise. Leave a number out to skip it. | Any rows that are now complete |
 | `end` | Closes the scan. Spots that haven't come are skipped. | The remaining rows, then `done` |
@@ -73,6 +74,38 @@ There can be 64 references, with names of up to 64 bytes. All spectra on a conne
 10,000 rows, and a spot lasts from a microsecond to an hour. A spot takes about 2 ms with 12
 references of 2,048 channels, and 30 ms at the largest size. At that size, `scan` can take most of a
 second to find the references' peaks.
+
+## Following the detector's drift
+As a detector warms or cools, its peaks slide away from the references'. A spot's gain is how far its
+spectrum is stretched: at 1.005, every peak lies 0.5% further from zero energy. To have each spot
+fitted at its own gain, send this before `scan`:
+```
+drift 2 50
+```
+The first number, from 0 to 2, is how many percent the gain may be from 1. With 0, as on a new
+connection, following is off. The second, from 0 to 8,192, is how many low channels you left out of
+every spectrum, and is 0 if absent. Only the gain is followed, not a moving zero.
+
+Each row then has a line `gain ROW …` just before `fit`, with each cell's gain to four decimals:
+```
+row 1 Pb 400.0 nd -
+gain 1 0.9990 1.0010 -
+fit 1 good good -
+```
+A faint spot takes the gain of the scan's last good spot, or 1 if there's none, unless another
+explains it clearly better. Where gains far apart do about equally well, the nearest to that one
+wins. NOTES.md has the numbers. The rule has limits:
+- It takes a signal of at least five standard errors to follow a jump, so a fainter element may read
+  `nd` until a brighter spot comes. Over a long run of faint spots, the gain can lag by a quarter of
+  a peak's width, and strengths read a few percent low.
+- Faint gold at 1.015 looks like mercury at 0.985, and is read as that if the last good gain is
+  nearer to it. So start a scan on a bright spot, and set no wider a limit than you need.
+- A peak under about three channels wide at half height can't be moved truly by part of a channel,
+  so bright spots may be marked poor. Very bright ones need wider peaks still. The same goes for a
+  reference whose peak is cut off by the spectrum's end.
+
+While following, a spot takes 1 to 4 ms with 15 references of 2,048 channels. At the largest size it
+takes about 0.2 s, and nearly a second at worst.
 
 ## Getting good maps
 - Give every sharp peak a reference, including the tube's own scattered lines, and leave out
@@ -109,8 +142,14 @@ second to find the references' peaks.
 - A spot is accepted just when it has the references' channels, is on the grid and is ahead of the
   last one. It then fills its own cell and no other. A refused spot leaves the scan open and
   unchanged, so it may be sent again.
-- A row has a line for each reference, under that reference's name, and then a line of marks. Each
-  word is from its own cell's spot, or is `-` if that spot never came.
+- A row has a line for each reference, under that reference's name, then a line of gains just when
+  following is on, and then a line of marks. Each word is from its own cell's spot, or is `-` if that
+  spot never came.
+- Only a `drift` between scans changes the limit or the cut, and each scan uses the latest.
+- No spot is fitted at a gain outside the limit. A cell's strengths and mark come from the fit at the
+  gain that's reported for it.
+- Earlier spots affect a cell only through the last good gain. That starts at 1 in each scan, and a
+  poor or refused spot doesn't change it.
 - As long as sending works, every row is sent once, in order, as soon as the probe has passed it.
   Only `end` brings `done`, and only after the last row.
 - A line with no words leaves the connection open, and changes nothing but the count of lines.
@@ -126,6 +165,9 @@ finite.
 - Removing a reference's background, and leaving a clean reference as it is. Strengths are compared
   with the truth for narrow, crowded and wide peaks on drawn backgrounds, on 128 to 8,192 channels.
   The test allows 1 in 100 references that are all background to be accepted.
+- Stretching a peak without changing its counts, and choosing the gain: that it's the true one, that
+  ties and faint spots follow the rule, and that the search doesn't turn noise into pigment. Scans
+  whose gain creeps or jumps are compared with the truth, mostly on one detector of 2,048 channels.
 - That a spot is poor when a bright edge has made its strengths wrong. The test allows 1 in 100 such
   spots to go unmarked.
 - Printing a strength to four digits, from 10⁻⁴ to 10³⁰, and the words `nd`, `good` and `poor`.
