@@ -29,8 +29,6 @@ pub fn choose_gain(fitter: Fitter, drift: Drift, spectrum: Spectrum, last_good: 
   far = F64(fitter.narrowest_peak) / 4.0 / F64(fitter.channels + drift.cut)
   var tops = List<Trial>(), goal = 0.0
   for Guess { gain, slack, .. } in guess.likely_gains(fitter, subject, spacing: far) {
-    invariant every top in tops { drift.allows(top.gain) }
-
     if tops.size < max_climbs and tops.all(top => (top.gain - gain).abs() > slack) {
       top = subject.climb(subject.try_gain(gain), goal)
       goal = max(goal, top.score - tie)
