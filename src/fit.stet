@@ -106,6 +106,8 @@ pub fn Fitter.fit(self, spectrum: Spectrum) -> Fit {
 // Fits a spectrum that's stretched against the references. It's they that are stretched to match,
 // since the spectrum's channels would no longer have independent noise.
 pub fn Fitter.fit_at(self, spectrum: Spectrum, gain: F64, cut: Cut) -> Fit {
+  claim if succeeds and gain == 1.0 { @fit(spectrum) returns plain and identical(result, plain) }
+
   if gain == 1.0 { return @fit(spectrum) }
 
   Fitter { ..self, shapes: @shapes_at(gain, cut) }.fit(spectrum)
