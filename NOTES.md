@@ -1,11 +1,13 @@
 # Notes
 
 ## Open questions about the spec
-None.
+- **What should a spot show when its tare leaves only noise, or less than nothing?** The ticket just
+  subtracts the tare. Here it's `nd`, by rules 1 and 2, so a tare can turn a number into `nd`.
 
 ## Rules that must always hold
-1. No element's strength is ever negative, whatever the references look like.
-2. A signal below the noise limit is reported as undetected.
+1. No element's strength is ever negative, whatever the references and their tares are.
+2. A signal below the noise limit is reported as undetected. The signal is the wall's: the fitted
+   counts, less those that the tare adds in the spot's time.
 3. Each spot lands in exactly its own grid cell, whichever way the probe was moving.
 4. Skipped spots stay blank.
 5. Every row comes back once, in wall order: top to bottom, and left to right.
@@ -18,14 +20,16 @@ None.
 10. A poor or refused spot changes no other spot's answers: they're the same as if it had been skipped.
 11. Stretching a peak neither adds counts nor loses them, and the search for a gain doesn't turn noise
     into pigment.
+12. A tare changes only its own element's lines, and no gain or mark. A tare of 0 changes nothing.
 
 ## Other rules
 - The noise limit's three standard errors are of counting noise alone. They don't allow for a flawed
-  reference or a sharp edge in the background.
+  reference or a sharp edge in the background. They include the noise in the scanner's own counts,
+  which a tare can't take off.
 - A spot is poor when some run of channels is off by more than five standard deviations plus 5% of
   its counts above the background. A run has 1, 2, 4, 8, 16, 32 or 64 channels.
 - A strength has four significant digits, or more if it's 10,000 or over. It has no exponent.
-- A standard error is at least three counts, so nine fitted counts or fewer are always `nd`.
+- A standard error is at least three counts, so nine or fewer from the wall are always `nd`.
 - A spot that was refused may be sent again, until a later one is accepted. An accepted spot can't
   be replaced.
 - A line ends in LF or CR LF. A last line with neither is dropped without a reply, even if it's `end`.
@@ -53,3 +57,5 @@ None.
 - A gain is rounded only when it's printed.
 - Counts that a gain moves past either end of the spectrum still count toward a strength. An element
   with less than 1% left inside is `nd`.
+- Any word is well formed as a `tare`'s name. One that no reference could have, because it's too long
+  or isn't printable UTF-8, is just unknown.
