@@ -7,6 +7,12 @@ import ./references { Reference, References }
 expect Reading(Estimate { counts: each(0.0, 29.9, 30.0), error: 10.0 }, 0.5) == :undetected
 expect Reading(Estimate { counts: 31.0, error: 10.0 }, 0.5) == :strength(62.0)
 
+test "what a tare leaves is undetected unless it's above the noise limit" {
+  estimate = Estimate { counts: 400.0, error: 20.0 }
+  expect Reading(estimate, 0.5, tare: 678.0) == :strength(122.0)
+  expect Reading(estimate, 0.5, tare: each(680.0, 799.0, 800.0, 801.0, 1e6)) == :undetected
+}
+
 expect Reading.undetected.word() == "nd"
 expect Reading.strength(1234567.8).word() == "1234568"
 expect Reading.strength(999.94).word() == "999.9"
