@@ -1,7 +1,7 @@
 // Parses the lines that a client sends. Every number's range is checked here.
 import ./drift { Drift, Percent }
 import ./grid { Extent, Grid, Side }
-import ./reading { Dwell }
+import ./reading { Dwell, Tare }
 import ./references { Reference }
 import ./refusal { Refusal }
 import ./scan { Spot }
@@ -13,12 +13,21 @@ const max_name_size = 64
 // A count has up to ten digits and a space. The rest is room for the words before the counts.
 pub const max_line_size = 11 * max_channels + 256
 
-pub type Command = reference(Reference) | drift(Drift) | scan(Grid) | spot(Spot) | end | blank
+pub type Command =
+  | reference(Reference)
+  | tare(name: List<u8>, rate: Tare)
+  | drift(Drift)
+  | scan(Grid)
+  | spot(Spot)
+  | end
+  | blank
 
 pub fn parse(line: [u8]) -> Command {
   words = line.words().list()
   match words {
     ["reference", name, ..] => :reference(parse_reference(name, words[2..]))
+    ["tare", name, rate] => :tare(name, parse_tare(rate) else fail Refusal.bad_tare)
+    ["tare", ..] => fail Refusal.bad_tare
     ["drift", ..] => :drift(parse_drift(words[1..]) else fail Refusal.bad_drift)
     ["scan", ..] => :scan(parse_grid(words[1..]) else fail Refusal.bad_grid)
     ["spot", ..] => :spot(parse_spot(words[1..]))
@@ -39,6 +48,8 @@ fn parse_reference(name_word: [u8], counts: [[u8]]) -> Reference {
 
   Reference { name, spectrum: parse_spectrum(counts) else fail Refusal.bad_spectrum }
 }
+
+fn parse_tare(word: [u8]) -> Tare? { Tare.of(try word.to_float()) }
 
 fn parse_drift(words: [[u8]]) -> Drift? {
   cut = match words {

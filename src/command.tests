@@ -33,6 +33,13 @@ test "a drift has a limit, and may have a cut" {
   expect parse("drift {each("inf", "1%", "2.0001", "1 -1", "0 x")}") fails :bad_drift
 }
 
+test "a tare has any word for a name, and a rate from 0 to a million" {
+  (word, rate) = each(("0", 0.0), ("100.5", 100.5), ("1000000", 1e6), ("3e2", 300.0))
+  name = each("Pb-Lα", "x".repeat(65))
+  expect parse("tare {name} {word}") == :tare(name.bytes, rate)
+  expect parse("tare Pb {each("inf", "1e999", "-0.001", "1000000.001", "5/s")}") fails :bad_tare
+}
+
 test "a spot has a number, a time and a spectrum" {
   expected = Spot { number: 12, dwell: 0.25, spectrum: List.filled(16, u32(7)) }
   expect parse("spot 12 {each("0.25", "2.5e-1")}{counts(16)}") == :spot(expected)

@@ -240,7 +240,7 @@ test "a large peak with no reference doesn't disturb the others" {
 // A 50 kV tube behind a filter, which cuts its background off sharply below 5 keV.
 test "a steep background doesn't pass for an element" {
   var references = References()
-  for Reference { name, spectrum } in references_for(Element.all).all {
+  for Reference { name, spectrum, tare: _ } in references_for(Element.all).all {
     references.add(Reference { name, spectrum: spectrum + List.filled(1536, u32(0)) })
   }
 

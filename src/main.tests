@@ -246,6 +246,83 @@ test "a bad drift closes the connection" with scenarios {
   })
 }
 
+test "a tare comes off the counts per second, however long the spot lasts" with scenarios {
+  with_server(() => {
+    counts = two_peaks(background: 20)
+    expect send("a", "reference Pb {two_peaks(background: 0)}\ntare Pb 50\nscan 2 2 left\n")
+      == "ok\nok\nok\n"
+    expect send("a", "spot 0 1 {counts}\nspot 1 2 {counts}\nspot 2 0.5 {counts}\nend\n")
+      == "row 0 Pb 750.0 350.0\nfit 0 good good\nrow 1 Pb - 1550\nfit 1 - good\ndone\n"
+  })
+}
+
+test "each reference has its own tare, until another replaces it" with scenarios {
+  with_server(() => {
+    both = "20 20 320 620 320 20 20 20 20 120 220 120 20 20 20 20"
+    scan = "scan 1 1 left\nspot 0 1 {both}\nend\n"
+    expect send("a", "reference Pb {two_peaks(background: 0)}\ntare Pb 25\n") == "ok\nok\n"
+    expect send("a", "reference As 0 0 100 200 100{" 0".repeat(11)}\n") == "ok\n"
+    expect send("a", scan) == "ok\nrow 0 Pb 775.0\nrow 0 As 800.0\nfit 0 good\ndone\n"
+
+    expect send("a", "tare As 100.5\ntare Pb 200\n") == "ok\nok\n"
+    expect send("a", scan) == "ok\nrow 0 Pb 600.0\nrow 0 As 699.5\nfit 0 good\ndone\n"
+
+    expect send("a", "tare Pb 0\n") == "ok\n"
+    expect send("a", scan) == "ok\nrow 0 Pb 800.0\nrow 0 As 699.5\nfit 0 good\ndone\n"
+  })
+}
+
+test "a strength is rounded only after its tare is off" with scenarios {
+  with_server(() => {
+    expect send("a", "reference Pb {two_peaks(background: 0)}\n") == "ok\n"
+    cases = [("0", "0.75", "1067"), ("100", "0.75", "966.7"), ("1000000", "0.0005", "600000")]
+    for (tare, dwell, strength) in cases {
+      expect send("a", "tare Pb {tare}\nscan 1 1 left\n") == "ok\nok\n"
+      expect send("a", "spot 0 {dwell} {two_peaks(background: 20)}\nend\n")
+        == "row 0 Pb {strength}\nfit 0 good\ndone\n"
+    }
+  })
+}
+
+test "a tare comes off drifted and poor spots, and only on its own connection" with scenarios {
+  with_server(() => {
+    opening = "reference Pb {two_peaks(background: 0)}\ndrift 0.2 1000\n"
+    expect send("plain", opening) == "ok\nok\n"
+    expect send("tared", "{opening}tare Pb 50\n") == "ok\nok\nok\n"
+
+    stray = "20 120 220 120 20 20 20 20 120 220 120 20 20 900 20 20"
+    scan = "scan 2 1 left\nspot 0 1 {up}\nspot 1 1 {stray}\nend\n"
+    rest = "gain 0 1.0010 0.9989\nfit 0 good poor\ndone\n"
+    expect send("tared", scan) == "ok\nrow 0 Pb 751.1 760.8\n{rest}"
+    expect send("plain", scan) == "ok\nrow 0 Pb 801.1 810.8\n{rest}"
+  })
+}
+
+test "a tare that's malformed, unknown or during a scan closes the connection" with scenarios {
+  with_server(() => {
+    for words in ["", " Pb", " Pb -1", " Pb nan", " Pb 1000001", " Pb 5 5", " Fe x"] {
+      expect_last_words(
+        "bad{words}",
+        "{lead}tare{words}\n",
+        "ok\nerror 2 bad_tare: expected a name, then 0 to 1000000 counts a second\n",
+      )
+    }
+
+    expect_last_words(
+      "unknown",
+      "{lead}tare pb 5\n",
+      "ok\nerror 2 unknown_name: there is no reference with that name\n",
+    )
+    for name in ["Pb", "Fe"] {
+      expect_last_words(
+        "late {name}",
+        "{lead}scan 1 1 left\ntare {name} 5\n",
+        "ok\nok\nerror 3 scan_open: end this scan first\n",
+      )
+    }
+  })
+}
+
 test "scans that run at the same time each get their own map" with scenarios {
   with_server(() => {
     simulate(only: [], () => {

@@ -1,10 +1,11 @@
 // The reference spectra that a conservator has supplied, one for each element of interest.
+import ./reading { Tare }
 import ./refusal { Refusal }
 import ./spectrum { Spectrum }
 
 pub const max_references = 64
 
-pub data Reference { name: Text, spectrum: Spectrum }
+pub data Reference { name: Text, spectrum: Spectrum, tare: Tare = 0.0 }
 
 pub type References { pub readonly all: List<Reference> = [] }
   claim @all.size <= max_references
@@ -37,4 +38,9 @@ pub spec fn References.adds(self, earlier: References, reference: Reference) -> 
   @all.size == earlier.all.size + 1
     and identical(@all[earlier.all.size], reference)
     and every i, other in earlier.all { identical(@all[i], other) }
+}
+
+pub fn References.set_tare(edit self, name: [u8], tare: Tare) {
+  i = @all.find_where(reference => reference.name.bytes == name) else fail Refusal.unknown_name
+  @all[i].tare = tare
 }

@@ -11,6 +11,14 @@ test "a reference needs a new name, some counts and the same channels as the oth
   expect references.all == [flat("Pb")]
 }
 
+test "a tare needs a reference's very name" {
+  var references = References()
+  for name in ["Pb", "\u{fffd}"] { references.add(flat(name)) }
+  expect references.set_tare(each("pb", "P", "Pbb"), 5.0) fails :unknown_name
+  expect references.set_tare([u8(0xff)], 5.0) fails :unknown_name
+  expect references.all == [flat("Pb"), flat("\u{fffd}")]
+}
+
 test "there is room for 64 references" {
   var references = References()
   for i in 0..64 { references.add(flat("E{i}")) }

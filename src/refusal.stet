@@ -1,7 +1,7 @@
 // The reasons that the server refuses a line, and how it words them.
 import ./drift { max_percent }
 import ./grid { max_extent }
-import ./reading { max_dwell, min_dwell }
+import ./reading { max_dwell, max_tare, min_dwell }
 import ./spectrum { max_channels, min_channels }
 import ./stretch { max_cut }
 
@@ -13,6 +13,7 @@ pub type Refusal =
   | bad_name
   | bad_spectrum
   | bad_spot
+  | bad_tare
   | duplicate_name
   | empty_reference
   | indistinct_references(names: List<Text>)
@@ -22,6 +23,7 @@ pub type Refusal =
   | outside_grid(last: Int)
   | scan_open
   | too_many_references(limit: Int)
+  | unknown_name
   | wrong_channels(expected: Int)
 
 // A code for programs, followed by an explanation for people.
@@ -35,6 +37,7 @@ pub fn Refusal.message(self) -> Text {
     :bad_name => "bad_name: a name is one short word of printable UTF-8"
     :bad_spectrum => "bad_spectrum: expected {min_channels} to {max_channels} whole 32-bit counts"
     :bad_spot => "bad_spot: expected a spot number, a time and the counts"
+    :bad_tare => "bad_tare: expected a name, then 0 to {max_tare} counts a second"
     :duplicate_name => "duplicate_name: there is already a reference with that name"
     :empty_reference => "empty_reference: every count is zero"
     :indistinct_references(names) => {
@@ -46,6 +49,7 @@ pub fn Refusal.message(self) -> Text {
     :outside_grid(last) => "outside_grid: the spots are numbered 0 to {last}"
     :scan_open => "scan_open: end this scan first"
     :too_many_references(limit) => "too_many_references: the limit is {limit}"
+    :unknown_name => "unknown_name: there is no reference with that name"
     :wrong_channels(expected) => "wrong_channels: the references have {expected} channels"
   }
 }

@@ -4,7 +4,7 @@ import ./fit { Fitter }
 import ./gain { choose_gain }
 import ./grid { Grid }
 import ./quality { Quality }
-import ./reading { Dwell, Reading }
+import ./reading { Dwell, Reading, Tare }
 import ./references { References }
 import ./rows { Row, RowBuilder }
 import ./spectrum { Spectrum }
@@ -16,6 +16,7 @@ pub type Cell { readings: List<Reading>, gain: F64, quality: Quality }
 
 pub type Scan {
   names: List<Text>,
+  tares: List<Tare>,
   fitter: Fitter,
   pub readonly drift: Drift,
   last_good_gain: F64 = 1.0,
@@ -29,6 +30,7 @@ pub fn Scan.new(references: References, grid: Grid, drift: Drift) -> Scan {
 
   Scan {
     names: references.all.map(reference => reference.name),
+    tares: references.all.map(reference => reference.tare),
     fitter: Fitter(references),
     drift,
     rows: RowBuilder.new<Cell>(grid),
@@ -58,7 +60,8 @@ pub fn Scan.record(edit self, spot: Spot) {
 
   gain = choose_gain(@fitter, @drift, spot.spectrum, @last_good_gain)
   fit = @fitter.fit_at(spot.spectrum, gain, @drift.cut)
-  readings = fit.estimates.map(estimate => Reading(estimate, spot.dwell))
+  readings =
+    List.filled_by(fit.estimates.size, i => Reading(fit.estimates[i], spot.dwell, @tares[i]))
   mark = quality.judge(spot.spectrum, fit.expected, fit.background)
   @rows.record(spot.number, Cell { readings, gain, quality: mark })
   if mark is :good { @last_good_gain = gain }

@@ -106,6 +106,11 @@ fn Session.run<E>(edit self, take given: Command, send: fn(Str) fails E) fails E
       @references.add(reference)
       send("ok\n")
     }
+    :tare(name, rate) => {
+      if @scan is not none { fail Refusal.scan_open }
+      @references.set_tare(name, rate)
+      send("ok\n")
+    }
     :drift(drift) => {
       if @scan is not none { fail Refusal.scan_open }
       @drift = drift

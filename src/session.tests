@@ -189,6 +189,8 @@ test "during a scan, any refusal but a spot's closes the connection" {
     ("scan 0 0 left", "bad_grid"),
     ("drift 0", "scan_open"),
     ("drift 3", "bad_drift"),
+    ("tare lead 0", "scan_open"),
+    ("tare lead -1", "bad_tare"),
     ("spots 0 1", "bad_command"),
     (" .", "bad_command"),
   )
