@@ -1,4 +1,7 @@
-import ./detector { Element, means, noiseless, references_for }
+import math
+import random
+import ./detector { Element, means, noiseless, noisy, references_for }
+import ./fresco { painted, palette }
 
 fn new_scan(drift: Drift = Drift {}) -> Scan {
   Scan(references_for([:iron, :lead]), Grid { columns: 3, rows: 3, start: :left }, drift)
@@ -43,4 +46,54 @@ test "a spot with the wrong channels stays blank, and skips nothing" {
   scan.record(spot(0, 1.0, []))
   scan.finish()
   expect scan.sent().starts_with("row 0 iron nd - -\n")
+}
+
+// Spots of plaster that last each of `dwells` in turn. `iron` is in counts a second.
+fn plaster(count: Size, iron: F64, dwells: [F64], gain: F64) -> List<Spot> {
+  var rng = random.new(7)
+  rates = painted([(:calcium, 20_000.0), (:iron, iron)], gain)
+  List.filled_by(count, number => {
+    dwell = dwells[number % dwells.size]
+    Spot { number, dwell, spectrum: noisy(edit rng, rates.map(rate => rate * dwell)) }
+  })
+}
+
+// A row's strengths of iron, where it's detected, and all of the row's other lines.
+data IronRow { strengths: List<F64>, others: List<Text> }
+
+fn IronRow.new(spots: [Spot], drift: Drift, tare: Tare) -> IronRow {
+  var references = palette()
+  references.set_tare("iron", tare)
+  var scan = Scan(references, Grid { columns: spots.size, rows: 1, start: :left }, drift)
+  for next in spots { scan.record(next) }
+
+  var others: List<Text> = scan.sent().lines().map(line => "{line}")
+  at = others.find_where(line => line.starts_with("row 0 iron ")) else panic("iron has a line")
+  iron = others.remove(at)
+  IronRow { strengths: iron.words().list()[3..].filter_map(word => word.to_float()), others }
+}
+
+test "a tare takes the scanner's iron off the map, and changes no other line" {
+  set_time_limit(120s)
+  (percent, gain) = each((0.0, 1.0), (2.0, 1.01))
+  spots = plaster(200, iron: 2300.0, dwells: [0.5, 2.0], gain: gain)
+  tared = IronRow(spots, Drift { percent }, tare: 300.0)
+  expect tared.strengths.size == 200
+  expect (math.sum(tared.strengths) / 200.0 - 2000.0).abs() < 20.0
+  expect tared.others == IronRow(spots, Drift { percent }, tare: 0.0).others
+}
+
+// At one in 700, 400 chances would give five false detections about once in 3,000 tries.
+test "the noise in the scanner's own iron rarely passes for the wall's" {
+  set_time_limit(120s)
+  (percent, gain) = each((0.0, 1.0), (2.0, 1.01))
+  tare = each(300.0, 30_000.0)
+  spots = plaster(400, iron: tare, dwells: [0.05, 0.5, 2.0, 30.0], gain: gain)
+  expect IronRow(spots, Drift { percent }, tare).strengths.size < 5
+}
+
+// The wall's 300 counts are about seven standard errors.
+test "iron that's fainter than the scanner's own is still detected" {
+  spots = plaster(50, iron: 450.0, dwells: [2.0], gain: 1.0)
+  expect IronRow(spots, Drift {}, tare: 300.0).strengths.size == 50
 }
