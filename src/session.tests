@@ -24,6 +24,7 @@ data Plan {
   starts_left: Bool,
   adds_reference: Bool,
   new_drift: WholePercent?,
+  changes_tares: Bool,
 }
 
 fn counts_text(counts: [Int]) -> Text { counts.map(count => "{count}").join(" ") }
@@ -33,9 +34,13 @@ fn reference_line(element: Element) -> Text {
   "reference {element.name} {counts_text(counts)}"
 }
 
-fn Paint.counts(self, dwell: Int) -> Text {
+// The scanner adds just what the tares say.
+fn Paint.counts(self, dwell: Int, tares: [Int]) -> Text {
   var counts = List.filled(channels, 0)
-  for i, strength in @strengths { counts[Element.all[i].channel] = strength * dwell }
+  for i, strength in @strengths {
+    counts[Element.all[i].channel] = (strength + tares[i]) * dwell
+  }
+
   if @has_stranger { counts[28] = 60 }
   counts_text(counts)
 }
@@ -95,7 +100,12 @@ fn Wall.lines_until(edit self, end: Int) -> Text {
   text
 }
 
-type Client { session: Session, lines_sent: Int = 0, is_following: Bool = false }
+type Client {
+  session: Session,
+  lines_sent: Int = 0,
+  is_following: Bool = false,
+  tares: List<Int> = [0, 0, 0],
+}
 
 fn Client.say(edit self, line: Str) -> (Text, Next) {
   var replies = ""
@@ -114,7 +124,7 @@ fn Client.expect_refusal(edit self, line: Str, code: Str, expected: Next) {
 // Sends a spot that has to be refused. Most name a spot that is still to come, and may come later.
 fn Client.send_bad_spot(edit self, edit rng: Rng, passed: Int, total: Int) {
   ahead = rng.between(min(passed, total - 1), total - 1)
-  counts = draw_paint(edit rng, Element.all.size).counts(1)
+  counts = draw_paint(edit rng, Element.all.size).counts(1, @tares)
   var faults: List<(Text, Text)> = [
     ("spot {ahead}.0 1 {counts}", "bad_spot"),
     ("spot {ahead} 0 {counts}", "bad_dwell"),
@@ -129,6 +139,14 @@ fn Client.send_bad_spot(edit self, edit rng: Rng, passed: Int, total: Int) {
 
   (line, code) = faults[rng.below(faults.size)]
   @expect_refusal(line, code, :go_on)
+}
+
+fn Client.change_tares(edit self, edit rng: Rng, elements: Size) {
+  for _ in 0..rng.between(1, 3) {
+    i = rng.below(elements)
+    @tares[i] = if rng.chance(0.2) { 0 } else { rng.between(1, 1_000_000) }
+    expect @say("tare {Element.all[i].name} {@tares[i]}") == ("ok\n", :go_on)
+  }
 }
 
 fn Client.scan(edit self, edit rng: Rng, plan: Plan, elements: Size) {
@@ -148,14 +166,14 @@ fn Client.scan(edit self, edit rng: Rng, plan: Plan, elements: Size) {
     wall.cells[row][column] = paint
     passed = number + 1
     due = wall.lines_until(if stops.get(passed) is some(next) { next.0 } else { plan.rows })
-    expect @say("spot {number} {dwell} {paint.counts(dwell)}") == (due, :go_on)
+    expect @say("spot {number} {dwell} {paint.counts(dwell, @tares)}") == (due, :go_on)
   }
 
   while rng.chance(0.4) { @send_bad_spot(edit rng, passed, stops.size) }
   expect @say("end") == ("{wall.lines_until(plan.rows)}done\n", :go_on)
 }
 
-test "each reply is the model's, through skips, refusals and several scans" (
+test "each reply is the model's, through skips, refusals, tares and several scans" (
   plans: [Plan; 3],
   seed: u64,
 ) {
@@ -171,6 +189,7 @@ test "each reply is the model's, through skips, refusals and several scans" (
       elements += 1
     }
 
+    if plan.changes_tares { client.change_tares(edit rng, elements) }
     client.scan(edit rng, plan, elements)
   }
 

@@ -16,6 +16,7 @@ fn main() {
   _ = tasks.map_index(8, client => scan_the_largest_spectra(port, element: 9 * client))
   scan_the_largest_grid(port)
   follow_the_widest_drift(port)
+  tare_every_reference(port)
 
   // On Windows, :term is a kill.
   stopped = exec.stop(server, :term, 10s)
@@ -58,6 +59,21 @@ fn follow_the_widest_drift(port: net.Port) {
   stretched = "{" 0".repeat(8136)} 2998530 1470{" 0".repeat(54)}"
   request.add("scan 1 1 left\nspot 0 3000{stretched}\nend\n")
   check(port, request, "{expected}gain 0 1.0005\nfit 0 good\ndone\n")
+}
+
+// Every element brings a million counts a second for an hour. The first has the largest tare, which
+// leaves nothing, and each of the others has 1,000 less than the one before.
+fn tare_every_reference(port: net.Port) {
+  var request = "", expected = "ok\n".repeat(129)
+  for i in 0..64 {
+    request.add("reference E{i}{one_peak(i, peak: 1, floor: 0)}\n")
+    request.add("tare E{i} {1_000_000 - 1000 * i}\n")
+    expected.add("row 0 E{i} {if i == 0 { "nd" } else { "{1000 * i}" }}\n")
+  }
+
+  counts = "{" 0".repeat(64)} 3600000000{" 0".repeat(63)}".repeat(64)
+  request.add("scan 1 1 left\nspot 0 3600{counts}\nend\n")
+  check(port, request, "{expected}fit 0 good\ndone\n")
 }
 
 // The first two rows are measured, and the strengths count up along the probe's path. The other
