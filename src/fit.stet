@@ -53,12 +53,18 @@ pub fn Fitter.new(references: References) -> Fitter {
       and every reference in references.all { reference.spectrum.size == result.channels }
   }
 
+  // Gains, marks and fitted counts all come from the fitter. It depends on the spectra alone, so no
+  // tare can change them.
+  claim if succeeds {
+    identical(
+      result,
+      fitter_for(references.all.map(reference => shape_of(reference.spectrum)), result.channels),
+    )
+  }
+
   first = references.all.first() else fail Refusal.no_references
-  channels = first.spectrum.size
   shapes = references.all.map(reference => shape_of(reference.spectrum))
-  widths = shapes.map(shape => peak_width(shape)).sorted()
-  background = Background(channels, peak_width: widths[(widths.size - 1) / 2])
-  fitter = Fitter { channels, shapes, narrowest_peak: widths[0], background }
+  fitter = fitter_for(shapes, first.spectrum.size)
   var indistinct = List<Text>()
   for i, share in fitter.distinct_shares() {
     if share < min_distinct_share { indistinct.push(references.all[i].name) }
@@ -66,6 +72,12 @@ pub fn Fitter.new(references: References) -> Fitter {
 
   if not indistinct.is_empty() { fail Refusal.indistinct_references(indistinct) }
   fitter
+}
+
+fn fitter_for(take shapes: List<List<F64>>, channels: Size) -> Fitter {
+  widths = shapes.map(shape => peak_width(shape)).sorted()
+  background = Background(channels, peak_width: widths[(widths.size - 1) / 2])
+  Fitter { channels, shapes, narrowest_peak: widths[0], background }
 }
 
 // A reference with no peaks gets a flat shape, which can't be told from the background.

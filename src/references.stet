@@ -10,6 +10,9 @@ pub data Reference { name: Text, spectrum: Spectrum, tare: Tare = 0.0 }
 pub type References { pub readonly all: List<Reference> = [] }
   claim @all.size <= max_references
   claim every reference in @all { reference.spectrum.size == @all[0].spectrum.size }
+  claim every i, reference in @all {
+    every j in 0..i { @all[j].name != reference.name }
+  }
 
 pub fn References.new() -> References { References {} }
 
@@ -41,6 +44,20 @@ pub spec fn References.adds(self, earlier: References, reference: Reference) -> 
 }
 
 pub fn References.set_tare(edit self, name: [u8], tare: Tare) {
+  claim succeeds == (old self).has(name)
+  claim if succeeds { @sets_tare(old self, name, tare) } else { identical(self, old self) }
+
   i = @all.find_where(reference => reference.name.bytes == name) else fail Refusal.unknown_name
   @all[i].tare = tare
+}
+
+pub spec fn References.has(self, name: [u8]) -> Bool {
+  any reference in @all { reference.name.bytes == name }
+}
+
+// Whether these are the earlier references, except that the one with this name has this tare.
+pub spec fn References.sets_tare(self, earlier: References, name: [u8], tare: Tare) -> Bool {
+  @all.size == earlier.all.size and every i, other in earlier.all {
+    identical(@all[i], if other.name.bytes == name { Reference { ..other, tare } } else { other })
+  }
 }

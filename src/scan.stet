@@ -22,7 +22,7 @@ pub type Scan {
   last_good_gain: F64 = 1.0,
   pub readonly rows: RowBuilder<Cell>,
 }
-  claim @drift.allows(@last_good_gain)
+  claim @drift.allows(@last_good_gain), @tares.size == @fitter.shapes.size
 
 pub fn Scan.new(references: References, grid: Grid, drift: Drift) -> Scan {
   claim succeeds == (Fitter(references) succeeds)
@@ -37,10 +37,12 @@ pub fn Scan.new(references: References, grid: Grid, drift: Drift) -> Scan {
   }
 }
 
-// Whether the names and the fit both come from these references, in their order.
+// Whether the names, the tares and the fit all come from these references, in their order.
 pub spec fn Scan.is_for(self, references: References) -> Bool {
   @names.size == references.all.size
     and every i, name in @names { name == references.all[i].name }
+    and @tares.size == references.all.size
+    and every i, tare in @tares { identical(tare, references.all[i].tare) }
     and Fitter(references) returns fitter
     and identical(@fitter, fitter)
 }
@@ -57,6 +59,7 @@ pub fn Scan.record(edit self, spot: Spot) {
 
   claim if fails { identical(self, old self) }
   claim @names == old @names, identical(@fitter, old @fitter), identical(@drift, old @drift)
+  claim identical(@tares, old @tares)
 
   gain = choose_gain(@fitter, @drift, spot.spectrum, @last_good_gain)
   fit = @fitter.fit_at(spot.spectrum, gain, @drift.cut)
@@ -78,7 +81,7 @@ pub spec fn Scan.adds(self, earlier: Scan, spot: Spot) -> Bool {
   @rows.grid == earlier.rows.grid
     and @rows.next_spot == spot.number + 1
     and @rows.recorded.get(spot.number) is some(cell)
-    and cell.is_from(spot, @fitter, @drift)
+    and cell.is_from(spot, @fitter, @drift, @tares)
     and @drift.allows(cell.gain)
     and choose_gain(@fitter, @drift, spot.spectrum, earlier.last_good_gain) returns gain
     and identical(cell.gain, gain)
@@ -89,11 +92,12 @@ pub spec fn Scan.adds(self, earlier: Scan, spot: Spot) -> Bool {
     and identical(@rows.recorded, earlier.rows.recorded.with_entry(spot.number, cell))
 }
 
-spec fn Cell.is_from(self, spot: Spot, fitter: Fitter, drift: Drift) -> Bool {
+spec fn Cell.is_from(self, spot: Spot, fitter: Fitter, drift: Drift, tares: [Tare]) -> Bool {
   fitter.fit_at(spot.spectrum, @gain, drift.cut) returns fit
     and @readings.size == fit.estimates.size
+    and tares.size == fit.estimates.size
     and every i, estimate in fit.estimates {
-      identical(@readings[i], Reading(estimate, spot.dwell))
+      identical(@readings[i], Reading(estimate, spot.dwell, tares[i]))
     }
     and (@quality is :good)
       == quality.is_explained(spot.spectrum.map(count => F64(count)), fit.expected, fit.background)

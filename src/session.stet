@@ -25,11 +25,16 @@ pub fn Session.handle<E>(edit self, line: [u8], send: fn(Str) fails E) -> Next f
       and identical(self, Session { ..old self, line_number: old @line_number + 1 })
   }
 
-  // A valid reference goes after the others, and nothing else changes them.
+  // A valid reference goes after the others, with a tare of 0. Nothing else changes them, but for a
+  // new tare between scans.
   claim if old @scan is none
       and command.parse(line) returns :reference(reference)
       and (old @references).accepts(reference) {
-    @references.adds(old @references, reference)
+    @references.adds(old @references, reference) and reference.tare == 0.0
+  } else if old @scan is none
+      and command.parse(line) returns :tare(name, rate)
+      and (old @references).has(name) {
+    @references.sets_tare(old @references, name, rate)
   } else {
     identical(@references, old @references)
   }
