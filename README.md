@@ -48,6 +48,7 @@ network. Keep reading replies while you send.
 | Command | Meaning | Reply |
 |-|-|-|
 | `reference NAME COUNTS…` | Adds an element's spectrum, for all later scans on this connection. Only the shape of its peaks matters. | `ok` |
+| `tare NAME RATE` | Takes the scanner's own signal (see below) off an element, in all later scans on this connection. It can't come during a scan. | `ok` |
 | `drift PERCENT`, `drift PERCENT CUT` | Follows the detector's drift (see below) in all later scans on this connection. It can't come during a scan. | `ok` |
 | `scan COLUMNS ROWS SIDE` | Opens a scan that starts at the top `left` or `right` corner, and turns at the end of each row. | `ok` |
 | `spot NUMBER SECONDS COUNTS…` | Gives one spot's spectrum and live time. Spots are numbered from 0 along the probe's path, and must rise. Leave a number out to skip it. | Any rows that are now complete |
@@ -58,8 +59,8 @@ at the top, and each line has a word for each cell, from left to right:
 
 | Word | Meaning |
 |-|-|
-| a number | The element's strength: the counts per second in its peaks |
-| `nd` | Not detected: its counts are within three standard errors of zero |
+| a number | The element's strength: the counts per second in its peaks, less its tare |
+| `nd` | Not detected: its counts, less the scanner's own, are at most three standard errors |
 | `good`, `poor` | How well the references explain the spot. Don't trust a poor spot's strengths. |
 | `-` | The spot was skipped |
 
@@ -74,6 +75,21 @@ There can be 64 references, with names of up to 64 bytes. All spectra on a conne
 10,000 rows, and a spot lasts from a microsecond to an hour. A spot takes about 2 ms with 12
 references of 2,048 channels, and 30 ms at the largest size. At that size, `scan` can take most of a
 second to find the references' peaks.
+
+## Taking off the scanner's own signal
+The scanner's metal parts glow in the beam. If its collimator adds 300 counts a second to iron's peaks,
+send this after `reference Fe …` and before `scan`:
+```
+tare Fe 300
+```
+A spot that read `2300` then reads `2000`. The name must be spelled just as its reference's was, and
+the rate is from 0 to 1,000,000. Each reference's tare starts at 0, and holds until another replaces
+it. Other elements, gains and marks stay as they were.
+
+Where the wall has no iron, what's left is noise and reads `nd`. A tare can't take that noise off, so
+it takes more iron to be detected than on a scanner that adds none. The rate is taken as exact, and
+if it's too low, the rest passes for pigment in long spots. So measure it with the references that
+you scan with.
 
 ## Following the detector's drift
 As a detector warms or cools, its peaks slide away from the references'. A spot's gain is how far its
@@ -132,12 +148,16 @@ takes about 0.2 s, and nearly a second at worst.
 
 ## What's checked
 **Proved,** starting from the parsed commands and from whatever the fit returns:
-- Each strength is positive, and is the fitted counts divided by the spot's own time.
-- An element is undetected just when its fitted counts are at most three standard errors.
+- Each strength is positive, and is the wall's counts divided by the spot's own time. Those are the
+  fitted counts, less what that element's own tare adds in that time.
+- An element is undetected just when the wall's counts are at most three standard errors.
+- No tare has a part in another element's readings, a gain or a mark. With a tare of 0, a reading is
+  exactly that of the fitted counts.
 - A spot is poor just when one of its runs of channels is further from the fit than NOTES.md allows.
   The proof takes each run's counts from running totals. That their rounding is harmless is tested.
-- A valid reference is added after the earlier ones, and nothing else changes them. If the fit
-  accepts them, `scan` opens an empty scan on the grid that was asked for.
+- A valid reference is added after the earlier ones, with a tare of 0. A `tare` between scans replaces
+  just the named one's tare, and nothing else changes them. If the fit accepts them, `scan` opens an
+  empty scan with the latest tares, on the grid that was asked for.
 - Cells follow the probe's back-and-forth path from its corner, and each spot has exactly one.
 - A spot is accepted just when it has the references' channels, is on the grid and is ahead of the
   last one. It then fills its own cell and no other. A refused spot leaves the scan open and
@@ -168,6 +188,8 @@ finite.
 - Stretching a peak without changing its counts, and choosing the gain: that it's the true one, that
   ties and faint spots follow the rule, and that the search doesn't turn noise into pigment. Scans
   whose gain creeps or jumps are compared with the truth, mostly on one detector of 2,048 channels.
+- That the noise in the scanner's own counts rarely passes for pigment once they're tared, with or
+  without drift. That's tried for iron, on one detector of 2,048 channels.
 - That a spot is poor when a bright edge has made its strengths wrong. The test allows 1 in 100 such
   spots to go unmarked.
 - Printing a strength to four digits, from 10⁻⁴ to 10³⁰, and the words `nd`, `good` and `poor`.
