@@ -147,32 +147,41 @@ takes about 0.2 s, and nearly a second at worst.
   in a good spot, where one of them is plainly there.
 
 ## What's checked
-**Proved,** starting from the parsed commands and from whatever the fit returns:
-- Each strength is positive, and is the wall's counts divided by the spot's own time. Those are the
-  fitted counts, less what that element's own tare adds in that time.
-- An element is undetected just when the wall's counts are at most three standard errors.
-- No tare has a part in another element's readings, a gain or a mark. With a tare of 0, a reading is
-  exactly that of the fitted counts.
+**Proved.** These rules start from the parsed commands, and from the counts and errors that the fit
+returns. That those match what's on the wall is only tested.
+
+Readings and marks:
+- An element's signal is its fitted counts, less what its own tare adds in the spot's time. It's
+  undetected just when that signal is at most three standard errors.
+- Otherwise its strength is the signal divided by the spot's time, and is positive.
+- A tare changes no other element's readings, no gain and no mark. A tare of 0 changes nothing.
 - A spot is poor just when one of its runs of channels is further from the fit than NOTES.md allows.
-  The proof takes each run's counts from running totals. That their rounding is harmless is tested.
-- A valid reference is added after the earlier ones, with a tare of 0. A `tare` between scans replaces
-  just the named one's tare, and nothing else changes them. If the fit accepts them, `scan` opens an
-  empty scan with the latest tares, on the grid that was asked for.
+  That rounding in the runs' sums is harmless is only tested.
+
+References and settings:
+- Between scans, a valid reference is added after the earlier ones, with a tare of 0. `tare` replaces
+  just the named one's tare, and `drift` replaces the limit and the cut. Nothing else changes these.
+- If the fit accepts the references, `scan` opens an empty scan on the grid that was asked for, with
+  the latest tares and drift.
+- A line with no words leaves the connection open, and changes nothing but the count of lines.
+
+Spots and rows:
 - Cells follow the probe's back-and-forth path from its corner, and each spot has exactly one.
 - A spot is accepted just when it has the references' channels, is on the grid and is ahead of the
   last one. It then fills its own cell and no other. A refused spot leaves the scan open and
   unchanged, so it may be sent again.
 - A row has a line for each reference, under that reference's name, then a line of gains just when
-  following is on, and then a line of marks. Each word is from its own cell's spot, or is `-` if that
-  spot never came.
-- Only a `drift` between scans changes the limit or the cut, and each scan uses the latest.
+  drift is followed, and then a line of marks. Each word is from its own cell's spot, or is `-` if that
+  spot was never accepted.
+- While the connection lasts, every row is sent once, in order, as soon as the probe has passed it.
+  Only `end` brings `done`, and only after the last row. If the connection closes before then, the
+  unfinished row is lost.
+
+Drift:
 - No spot is fitted at a gain outside the limit. A cell's strengths and mark come from the fit at the
   gain that's reported for it.
-- Earlier spots affect a cell only through the last good gain. That starts at 1 in each scan, and a
-  poor or refused spot doesn't change it.
-- As long as sending works, every row is sent once, in order, as soon as the probe has passed it.
-  Only `end` brings `done`, and only after the last row.
-- A line with no words leaves the connection open, and changes nothing but the count of lines.
+- Earlier spots affect a cell only through the last good spot's gain. That starts at 1 in each scan,
+  and a poor or refused spot doesn't change it.
 
 **Checked on every spot:** the fitted counts are finite and not negative, and their errors are
 finite.
