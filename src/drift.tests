@@ -5,32 +5,11 @@ import ./detector { noisy }
 import ./fresco { Pigment, bright, painted, palette }
 import ./grid { Grid }
 import ./labs { draw_scale }
-import ./references { References }
+import ./report { Report }
 import ./scan { Scan, Spot }
 import ./spectrum { Spectrum }
 
 const widest = Drift { percent: 2.0 }
-
-// The words of a scan's one row, under each element's name, and under `gain` and `fit`.
-type Report { words: Map<Text, List<Text>> }
-
-fn Report.new(references: References, drift: Drift, spectra: [Spectrum]) -> Report {
-  var scan = Scan(references, Grid { columns: spectra.size, rows: 1, start: :left }, drift)
-  for number, spectrum in spectra { scan.record(Spot { number, dwell: 1.0, spectrum }) }
-
-  var report = Report { words: Map() }
-  scan.send_rows(line => {
-    words: List<Text> = line.words().map(word => "{word}")
-    name = if words[0] == "row" { words[2] } else { words[0] }
-    report.words[name] = copy words.last_items(spectra.size)
-  })
-
-  report
-}
-
-fn Report.line(self, name: Str) -> [Text] { @words.get(name) else panic("no line for {name}") }
-
-fn Report.numbers(self, name: Str) -> List<F64> { @line(name).filter_map(word => word.to_float()) }
 
 test "bright spots are followed as the gain creeps over 3%" {
   set_time_limit(120s)

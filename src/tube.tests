@@ -1,13 +1,25 @@
-// A simulated X-ray tube and a detector of 2,048 channels over 40 keV, for tests of references
-// that were measured on a background.
+// A simulated X-ray tube and a detector of 2,048 channels over 40 keV, for tests of the
+// background under references and spots.
 import math
+import ./detector { noiseless }
+import ./references { Reference, References }
 
 const channels = 2048
 
-// A peak's energy and its width at half height, in keV, and its share of the counts.
-data Line { energy: F64, share: F64, width: F64 = 0.156 }
+// A peak's energy and its width at half height, in keV, and its share of the counts. One with no
+// width of its own has the detector's.
+data Line { energy: F64, share: F64, width: F64? = none }
 
-pub type Sample = calcium | iron | lead | barium | wide_scatter | both_scatters
+pub type Sample =
+  | calcium
+  | iron
+  | lead
+  | barium
+  | wide_scatter
+  | both_scatters
+  | sulfur
+  | potassium
+  | cobalt
 
 fn Sample.lines(self) -> List<Line> {
   match self {
@@ -21,6 +33,9 @@ fn Sample.lines(self) -> List<Line> {
       Line { energy: 19.0, share: 0.7, width: 1.2 },
       Line { energy: 20.2, share: 0.3 },
     ]
+    :sulfur => narrow([(2.31, 1.0)])
+    :potassium => narrow([(3.31, 0.88), (3.59, 0.12)])
+    :cobalt => narrow([(6.93, 0.88), (7.65, 0.12)])
   }
 }
 
@@ -28,14 +43,24 @@ fn narrow(lines: [(F64, F64)]) -> List<Line> {
   lines.map(((energy, share)) => Line { energy, share })
 }
 
-// Returns the mean count in each channel.
-pub fn Sample.peaks(self, counts: F64) -> List<F64> {
+// Returns the mean count in each channel. `width` is the detector's.
+pub fn Sample.peaks(self, counts: F64, width: F64 = 0.156) -> List<F64> {
   lines = @lines()
   spread(counts, energy => {
-    math.sum_of(lines, line => {
-      line.share / line.width * 0.5.pow((2.0 * (energy - line.energy) / line.width).powi(2))
-    })
+    math.sum_of(lines, line => line.share * bell(energy - line.energy, line.width else width))
   })
+}
+
+fn bell(distance: F64, width: F64) -> F64 { 0.5.pow((2.0 * distance / width).powi(2)) / width }
+
+// These have no noise and no background, and each has its sample's name.
+pub fn clean_references(samples: [Sample], width: F64 = 0.156) -> References {
+  var references = References()
+  for sample in samples {
+    references.add(Reference { name: sample.name, spectrum: noiseless(sample.peaks(1e8, width)) })
+  }
+
+  references
 }
 
 // Returns the tube's background. It ends at the tube's voltage, and a filter stops most of what's
