@@ -1,3 +1,9 @@
+import random
+import ./report { Report }
+import ./tube { Sample, add, clean_references, hump }
+
+const plaster: List<Sample> = [:sulfur, :potassium, :calcium, :iron]
+
 fn remove(values: List<F64>) -> List<F64> {
   Background(values.size, peak_width: 17).remover(List.filled(values.size, 1.0)).remove(values)
 }
@@ -27,4 +33,30 @@ test "a peak is left the same with a background as without one" {
   raised = remove(peak.map(value => value + 5000.0))
   expect alone.max() is some(top) and top > 700.0
   for channel, value in alone { expect (value - raised[channel]).abs() < 1e-3 }
+}
+
+test "with wide peaks, bare wall doesn't read as pigment" {
+  set_time_limit(120s)
+  (width, counts, cutoff) =
+    each((0.2, 3e5, 3.0), (0.25, 1e5, 3.0), (0.25, 3e6, 6.0), (0.35, 1e5, 4.0), (0.8, 3e4, 4.0))
+  var rng = random.new(1)
+  report =
+    Report.of_noisy(edit rng, clean_references(plaster, width), hump(counts, 40.0, cutoff), 200)
+  for sample in plaster { expect report.good_spots_with(sample.name) <= 6 }
+  expect report.good_spots() >= 190
+}
+
+test "faint sulfur on the tube's edge has its true strength" {
+  var rng = random.new(2)
+  spot = add(Sample.sulfur.peaks(1000.0, 0.25), hump(1e5))
+  report = Report.of_noisy(edit rng, clean_references(plaster, 0.25), spot, 200)
+  expect report.good_spots_with("sulfur") >= 190
+  expect (report.mean("sulfur") - 1000.0).abs() < 50.0
+}
+
+test "a trace of iron is found on the tube's hump" {
+  var rng = random.new(3)
+  spot = add(Sample.iron.peaks(120.0), hump(1e4))
+  expect Report.of_noisy(edit rng, clean_references(plaster), spot, 200).good_spots_with("iron")
+    >= 160
 }
