@@ -1,4 +1,5 @@
 import random
+import ./labs { draw_scale }
 import ./report { Report }
 import ./tube { Sample, add, clean_references, hump }
 
@@ -59,4 +60,42 @@ test "a trace of iron is found on the tube's hump" {
   spot = add(Sample.iron.peaks(120.0), hump(1e4))
   expect Report.of_noisy(edit rng, clean_references(plaster), spot, 200).good_spots_with("iron")
     >= 160
+}
+
+// The rows are those of README.md's table. Noise alone gives an element in about 1 spot in 700.
+test "within the limits, no drawn tube passes for pigment, on any drawn detector" {
+  set_time_limit(120s)
+  (narrowest, widest, good_up_to, bare_up_to) = each(
+    (0.12, 0.25, 3e5, 1e6),
+    (0.25, 0.35, 1e5, 1e6),
+    (0.35, 0.5, 3e4, 1e6),
+    (0.5, 0.8, 1e4, 3e4),
+  )
+  (brightest, must_be_good) = each((good_up_to, true), (bare_up_to, false))
+  var rng = random.new(4), readings = 0, false_detections = 0
+  for _ in 0..40 {
+    samples = plaster.filter(_ => rng.chance(0.7))
+    if samples.is_empty() { continue }
+
+    references = clean_references(samples, draw_scale(edit rng, narrowest, widest))
+    (kilovolts, cutoff) = (draw_scale(edit rng, 20.0, 50.0), draw_scale(edit rng, 3.0, 8.0))
+    wall = hump(draw_scale(edit rng, brightest / 5.0, brightest), kilovolts, cutoff)
+    report = Report.of_noisy(edit rng, references, wall, 20)
+    if must_be_good { expect report.good_spots() >= 18 }
+    for sample in samples {
+      expect report.good_spots_with(sample.name) <= 2
+      readings += report.good_spots()
+      false_detections += report.good_spots_with(sample.name)
+    }
+  }
+
+  expect false_detections <= 2 + readings / 300
+}
+
+// Shortening the pieces enough would pass the tests above, and hide these peaks.
+test "a faint peak with no reference makes a spot poor, even on the tube's edge" {
+  (width, stranger) = (each(0.156, 0.25, 0.35), each(Sample.sulfur, :potassium))
+  var rng = random.new(5)
+  spot = add(stranger.peaks(1000.0, width), hump(3e4))
+  expect Report.of_noisy(edit rng, clean_references([:iron], width), spot, 20).good_spots() == 0
 }
