@@ -38,8 +38,13 @@
   mustn't leave its replies unread for that long. A line may have 90,368 bytes.
 - A reference needs a new name and at least one count. At least 1% of its peaks' shape must be
   unlike the background and the other references.
-- A spot's background is a smooth curve with a piece for about every three peak widths, measured on
-  the references' peaks. A hump much wider than that is taken for background, and isn't marked poor.
+- A spot's background is a smooth curve of pieces, which span three peak widths, measured on the
+  references' peaks. A hump much wider than that is taken for background, and isn't marked poor.
+  - At low energies the pieces are shorter, to follow the tube's edge. For strengths and gains, one
+    spans an eighth of the channels below it, down to 0.9 peak widths.
+  - The mark has a fit of its own, so that those can't hide a peak with no reference. Its pieces span
+    a fifth of the channels below them, down to two widths.
+  - No piece is much shorter than 8 channels, or a 128th of the spectrum.
 - In a reference, a peak's tails end where they meet the channels beside it. All that's outside the
   peaks, or under a curve that joins those channels, is background.
   - Among empty channels, or on an exactly flat floor, every count above the floor is kept. For

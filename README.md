@@ -126,8 +126,7 @@ takes about 0.2 s, and nearly a second at worst.
 ## Getting good maps
 - Give every sharp peak a reference, including the tube's own scattered lines, and leave out
   channels that hold electronic noise. Otherwise every spot is marked poor.
-- A very bright background with a sharp edge has the same effect, so leave out the channels at the
-  edge. Now and then an edge looks so like a peak that it passes for an element in a good spot.
+- A bright background with a sharp edge has the same effect, or can pass for an element (see below).
 - Send a reference's counts as they were measured. A smooth background under it is removed, by the
   rule in NOTES.md. With 200,000 counts in its peaks and up to as many under them, that moves a
   strength by less than 5%, and usually by less than 1%. But a spectrum can't settle where a tail
@@ -145,6 +144,27 @@ takes about 0.2 s, and nearly a second at worst.
 - `scan` is refused if a reference has nothing above its background, or can't be told from a spot's
   background or a blend of the others. Two references that are only just distinct can both be `nd`
   in a good spot, where one of them is plainly there.
+
+### The tube's edge
+A filter cuts off the tube's background at low energies, and the wider the peaks are, the more that
+edge looks like one. The rule is that nothing much narrower than a peak is background. So
+the limit depends on the peaks' width, at half height, and on the counts in a spot's background:
+
+| Peaks up to | Bare wall is `good` up to | Its `good` spots are nearly always `nd` up to |
+|-|-|-|
+| 0.25 keV | 300,000 | 1,000,000 |
+| 0.35 keV | 100,000 | 1,000,000 |
+| 0.5 keV | 30,000 | 1,000,000 |
+| 0.8 keV | 10,000 | 30,000 |
+
+These are the worst cases on 2,048 channels over 40 keV, for a background that's highest at 4 keV or
+above. If it's highest at 3 keV, divide the middle column by 3, and the last row by 10. Past the
+limits, spots turn `poor`, or sulfur, potassium or calcium can show in most of the `good` ones. Then
+use shorter spots, or leave out the channels at the edge.
+
+Allowing for the edge raises the noise limit there. On 100,000 counts of background, it takes about
+300 of sulfur to be detected with peaks 0.25 keV wide. With peaks 0.8 keV wide, calcium beside
+potassium can take several thousand.
 
 ## What's checked
 **Proved.** These rules start from the parsed commands, and from the counts and errors that the fit
@@ -191,6 +211,8 @@ finite.
   references' order, and the size of the errors. It's compared with the truth for drawn blends of up
   to 10 elements, with drawn backgrounds and peak widths, on 16 to 8,192 channels, from very bright
   spots to nearly empty ones.
+- That a tube's edge doesn't pass for pigment within the table's limits, for drawn tubes and peak
+  widths, and that a faint peak with no reference is still marked there.
 - Removing a reference's background, and leaving a clean reference as it is. Strengths are compared
   with the truth for narrow, crowded and wide peaks on drawn backgrounds, on 128 to 8,192 channels.
   The test allows 1 in 100 references that are all background to be accepted.

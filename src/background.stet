@@ -1,15 +1,21 @@
 // The background is the smooth curve that a spectrum's peaks stand on. It's modelled as a cubic
-// spline: a sum of overlapping humps, each several times wider than a peak.
+// spline: a sum of overlapping humps, each of which spans four of its pieces.
 import math
 import ./cholesky { Cholesky }
 import ./vectors { multiply, subtract }
 
-// Wider pieces can't follow the steep edge that a filter gives the tube's background, and narrower
-// ones begin to follow the peaks.
-const peaks_per_piece = 3
+// Pieces that span fewer peak widths than this begin to follow the peaks.
+const most_widths = 3.0
 
-const min_piece_channels = 8
-const max_pieces = 128
+// But a filter gives the tube's background an edge, which is steeper the lower it lies. To follow
+// that, a piece spans only a share of the channels below it, down to the fewest peak widths.
+pub table Flex | share: F64 | fewest_widths: F64 {
+  stiff        | 0.2        | 2.0
+  supple       | 0.125      | 0.9
+}
+
+const min_piece_channels = 8.0
+const max_pieces = 128.0
 
 // A cubic B-spline, which is zero outside its channels.
 type Hump { start: Int, heights: List<F64> }
@@ -19,20 +25,53 @@ fn Hump.end(self) -> Int { @start + @heights.size }
 pub type Background { channels: Size, humps: List<Hump> }
 
 // peak_width is in channels, at half of a typical peak's height.
-pub fn Background.new(channels: Size, peak_width: Size) -> Background {
-  piece_channels = max(peaks_per_piece * peak_width, min_piece_channels)
-  pieces = min(channels.ceil_div(piece_channels), max_pieces)
-  humps = List.filled_by(pieces + 3, i => hump_at(i - 1, pieces, channels))
+pub fn Background.new(channels: Size, peak_width: Size, flex: Flex) -> Background {
+  // The outer humps need three more knots at each end. Any would give the same curves.
+  end = F64(channels)
+  var knots: List<F64> = [end + 3.0, end + 2.0, end + 1.0]
+  knots.extend(knots_for(channels, F64(peak_width), flex))
+  knots.extend([-1.0, -2.0, -3.0])
+  knots.reverse()
+  humps = List.filled_by(knots.size - 4, i => hump_on(knots[i..i + 5], channels))
   Background { channels, humps }
 }
 
-// Returns the hump whose top is at a knot. The knots from 0 to `pieces` divide the channels evenly.
-fn hump_at(knot: Int, pieces: Int, channels: Size) -> Hump {
-  start = max(knot - 2, 0) * channels / pieces
-  end = (min(knot + 2, pieces) * channels).ceil_div(pieces)
-  heights = List.filled_by(end - start, i => {
-    distance = ((F64(start + i) + 0.5) * F64(pieces) / F64(channels) - F64(knot)).abs()
-    max(2.0 - distance, 0.0).powi(3) - 4.0 * max(1.0 - distance, 0.0).powi(3)
+// Returns where the pieces meet for peaks of one width, from the spectrum's end down to 0.
+fn knots_for(channels: Size, peak_width: F64, flex: Flex) -> List<F64> {
+  shortest = max(min_piece_channels, F64(channels) / max_pieces)
+  var knot = F64(channels)
+  var knots: List<F64> = [knot]
+  while knot > 0.0 {
+    wanted = (flex.share * knot).clamp(flex.fewest_widths * peak_width, most_widths * peak_width)
+
+    // Dividing what's left evenly leaves no sliver. The small term allows for rounding.
+    knot -= knot / (knot / max(wanted, shortest) - 1e-9).ceil()
+    knots.push(knot)
+  }
+
+  knots
+}
+
+// Returns the hump that spans five knots, by Cox and de Boor's formula.
+fn hump_on(knots: [F64], channels: Size) -> Hump {
+  start = knots[0].floor().to_int_clamped(0, channels)
+  end = knots[4].ceil().to_int_clamped(0, channels)
+  heights = List.filled_by(end - start, offset => {
+    x = F64(start + offset) + 0.5
+    var parts = [0.0; 4]
+    for i in 0..4 {
+      if knots[i] <= x < knots[i + 1] { parts[i] = 1.0 }
+    }
+
+    for degree in 1..=3 {
+      for i in 0..4 - degree {
+        rise = (x - knots[i]) / (knots[i + degree] - knots[i])
+        fall = (knots[i + degree + 1] - x) / (knots[i + degree + 1] - knots[i + 1])
+        parts[i] = rise * parts[i] + fall * parts[i + 1]
+      }
+    }
+
+    parts[0]
   })
 
   Hump { start, heights }

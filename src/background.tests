@@ -6,7 +6,7 @@ import ./tube { Sample, add, clean_references, hump }
 const plaster: List<Sample> = [:sulfur, :potassium, :calcium, :iron]
 
 fn remove(values: List<F64>) -> List<F64> {
-  Background(values.size, peak_width: 17).remover(List.filled(values.size, 1.0)).remove(values)
+  Background(values.size, 17, :stiff).remover(List.filled(values.size, 1.0)).remove(values)
 }
 
 fn curve(channels: Size, f: fn(F64) -> F64) -> List<F64> {
@@ -17,7 +17,7 @@ test "a cubic is removed, whatever the channels and their scales" {
   channels = each(16, 17, 31, 32, 500, 513, 8192)
   scales = List.filled_by(channels, channel => F64(1 + channel % 7))
   cubic = curve(channels, x => 900.0 - 700.0 * x + 300.0 * x.powi(3))
-  left = Background(channels, peak_width: each(1, 5, channels))
+  left = Background(channels, each(1, 5, channels), each(Flex.all))
     .remover(scales)
     .remove(multiply(cubic, scales))
   expect left.all(value => value.abs() < 1e-3)

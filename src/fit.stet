@@ -40,11 +40,16 @@ pub data Estimate { counts: Amount, error: StandardError }
 pub data Fit { estimates: List<Estimate>, expected: List<F64>, background: List<F64> }
 
 // Each shape is a reference's peaks, scaled so that they add up to one count.
+//
+// The estimates are fitted on the supple background, which leaves none of a tube's edge to pass for
+// an element. But it would also hide much of a peak that has no reference, so the expected counts,
+// which a spot is judged by, are fitted on the stiff one.
 pub type Fitter {
   pub readonly channels: Size,
   pub readonly shapes: List<List<F64>>,
   pub readonly narrowest_peak: Size,  // in channels, at half its height
-  pub readonly background: Background,
+  pub readonly supple: Background,
+  stiff: Background,
 }
 
 pub fn Fitter.new(references: References) -> Fitter {
@@ -76,8 +81,10 @@ pub fn Fitter.new(references: References) -> Fitter {
 
 fn fitter_for(take shapes: List<List<F64>>, channels: Size) -> Fitter {
   widths = shapes.map(shape => peak_width(shape)).sorted()
-  background = Background(channels, peak_width: widths[(widths.size - 1) / 2])
-  Fitter { channels, shapes, narrowest_peak: widths[0], background }
+  typical = widths[(widths.size - 1) / 2]
+  supple = Background(channels, typical, :supple)
+  stiff = Background(channels, typical, :stiff)
+  Fitter { channels, shapes, narrowest_peak: widths[0], supple, stiff }
 }
 
 // A reference with no peaks gets a flat shape, which can't be told from the background.
@@ -88,7 +95,7 @@ fn shape_of(reference: Spectrum) -> List<F64> {
 }
 
 fn Fitter.distinct_shares(self) -> List<F64> {
-  remover = @background.remover(List.filled(@channels, 1.0))
+  remover = @supple.remover(List.filled(@channels, 1.0))
   inverse = Cholesky(gram_matrix(@shapes.map(shape => remover.remove(shape)))).inverse_diagonal()
   List.filled_by(@shapes.size, i => 1.0 / (inverse[i] * math.dot(@shapes[i], @shapes[i])).sqrt())
 }
@@ -106,7 +113,7 @@ pub fn Fitter.fit(self, spectrum: Spectrum) -> Fit {
   counts = spectrum.map(count => F64(count))
   var variances = counts
   for _ in 0..refits {
-    expected = @blend(counts, variances).expected
+    expected = @blend(@stiff, counts, variances).expected
     variances = List.filled_by(@channels, i => {
       max(expected[i], ((counts[i] - expected[i]) / outlier_deviations).powi(2))
     })
@@ -133,24 +140,25 @@ pub fn Fitter.shapes_at(self, gain: F64, cut: Cut) -> List<List<F64>> {
 }
 
 fn Fitter.fit_with_variances(self, counts: [F64], variances: [F64]) -> Fit {
-  blend = @blend(counts, variances)
-  var background = blend.expected
+  blend = @blend(@supple, counts, variances)
+  expected = @blend(@stiff, counts, variances).expected
+  var background = expected
   for i, amount in blend.amounts { subtract(edit background, amount, @shapes[i]) }
 
   errors = blend.standard_errors(variances)
   estimates =
     List.filled_by(@shapes.size, i => Estimate { counts: blend.amounts[i], error: errors[i] })
-  Fit { estimates, expected: blend.expected, background }
+  Fit { estimates, expected, background }
 }
 
 // One round of a fit. `peaks` are the weighted shapes without their background, and `gram` has
 // their dot products.
 type Blend { amounts: List<F64>, expected: List<F64>, peaks: List<List<F64>>, gram: Matrix }
 
-fn Fitter.blend(self, counts: [F64], variances: [F64]) -> Blend {
+fn Fitter.blend(self, background: Background, counts: [F64], variances: [F64]) -> Blend {
   // A channel is weighted as if its variance were at least one, or empty ones would rule the fit.
   scales = variances.map(variance => 1.0 / max(variance, 1.0).sqrt())
-  remover = @background.remover(scales)
+  remover = background.remover(scales)
   peaks = @shapes.map(shape => remover.remove(multiply(shape, scales)))
   var residue = remover.remove(multiply(counts, scales))
 

@@ -186,7 +186,7 @@ test "a step of a few percent in a bright background doesn't pass for iron in a 
 test "few drawn edges leave wrong strengths in a good spot" {
   set_time_limit(120s)
   var rng = random.new(5), wrong = 0, unmarked = 0
-  for _ in 0..2000 {
+  for _ in 0..2600 {
     lab = draw_lab(edit rng, rng.between(16, 512))
     truth = lab.draw_blend(edit rng)
     tube = lab.draw_background(edit rng, draw_scale(edit rng, 2e4, 1e9))

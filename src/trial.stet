@@ -39,7 +39,7 @@ pub fn Subject.new(fitter: Fitter, drift: Drift, counts: [F64]) -> Subject {
     1.0 / max(max(counts[i], math.sum(near) / F64(near.size)), 1.0).sqrt()
   })
 
-  remover = fitter.background.remover(scales)
+  remover = fitter.supple.remover(scales)
   residue = remover.remove(multiply(counts, scales))
   Subject { fitter, drift, scales, remover, residue }
 }
