@@ -1,6 +1,8 @@
 import random
-import ./detector { noiseless, noisy }
-import ./tube { Sample, add, hump }
+import ./detector { noiseless, noisy, references_of }
+import ./drift { Drift }
+import ./report { Report }
+import ./tube { Sample, add, hump, lone_peak }
 
 fn expect_isolated(peaks: [Int], background: fn(Int) -> Int) {
   reference = List.filled_by(peaks.size, channel => u32(peaks[channel] + background(channel)))
@@ -50,4 +52,28 @@ test "a background is removed even if it's so faint that most channels are empty
 
 test "any counts give a finite signature" (counts: [u32; 40]) {
   expect isolate(copy counts[..]).all(count => count.is_finite())
+}
+
+fn expect_strength(reference: Spectrum, spot: [F64], truth: F64, tolerance: F64) {
+  report = Report(references_of([reference]), Drift {}, [noiseless(spot)])
+  expect (report.mean("E0") / truth - 1.0).abs() < tolerance
+  expect report.good_spots() == 1
+}
+
+test "at a low voltage too, a reference's background adds nothing to a strength" {
+  (under, kilovolts, cutoff) =
+    each((2e5, 10.0, 1.0), (2e5, 12.0, 3.0), (2e5, 16.0, 3.0), (2e4, 17.0, 1.0), (2e5, 20.0, 3.0))
+  reference = noiseless(add(Sample.iron.peaks(2e5), hump(under, kilovolts, cutoff)))
+  spot = add(Sample.iron.peaks(1e4), hump(3000.0, kilovolts, cutoff))
+  expect_strength(reference, spot, 1e4, tolerance: 0.05)
+}
+
+test "clean references keep their strengths" {
+  peaks = each(
+    Sample.iron.peaks(1e6),
+    Sample.barium.peaks(1e6),
+    Sample.barium.peaks(1e6, 0.25),
+    lone_peak(1e6, 19.0, 1.0),
+  )
+  expect_strength(noiseless(peaks.map(mean => 100.0 * mean)), peaks, 1e6, tolerance: 0.001)
 }

@@ -51,6 +51,10 @@ pub fn Sample.peaks(self, counts: F64, width: F64 = 0.156) -> List<F64> {
   })
 }
 
+pub fn lone_peak(counts: F64, energy: F64, width: F64) -> List<F64> {
+  spread(counts, other => bell(other - energy, width))
+}
+
 fn bell(distance: F64, width: F64) -> F64 { 0.5.pow((2.0 * distance / width).powi(2)) / width }
 
 // These have no noise and no background, and each has its sample's name.
