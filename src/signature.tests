@@ -1,6 +1,7 @@
 import random
 import ./detector { noiseless, noisy, references_of }
 import ./drift { Drift }
+import ./labs { draw_scale }
 import ./report { Report }
 import ./tube { Sample, add, hump, lone_peak }
 
@@ -76,4 +77,45 @@ test "clean references keep their strengths" {
     lone_peak(1e6, 19.0, 1.0),
   )
   expect_strength(noiseless(peaks.map(mean => 100.0 * mean)), peaks, 1e6, tolerance: 0.001)
+}
+
+fn draw_hump(edit rng: random.Rng, counts: F64) -> List<F64> {
+  hump(counts, kilovolts: draw_scale(edit rng, 10.0, 25.0), cutoff: draw_scale(edit rng, 1.0, 5.0))
+}
+
+test "no drawn tube of 10 kV or more adds its background to a strength" {
+  set_time_limit(120s)
+  sample = each(Sample.sulfur, :potassium, :calcium, :iron, :lead)
+  var rng = random.new(Int(sample))
+  for _ in 0..40 {
+    width = draw_scale(edit rng, 0.12, 0.35)
+    under = draw_scale(edit rng, 2000.0, 2e5)
+    means = add(sample.peaks(2e5, width), draw_hump(edit rng, under))
+    spot = sample.peaks(1e4, width).map(mean => mean + 5.0)
+    expect_strength(noiseless(means), spot, 1e4, tolerance: 0.05)
+    expect_strength(noisy(edit rng, means), spot, 1e4, tolerance: 0.05)
+  }
+}
+
+test "a drawn hump is no part of a signature, even if it's taller than the peaks or has none" {
+  set_time_limit(120s)
+  var rng = random.new(1)
+  for _ in 0..100 {
+    iron = if rng.chance(0.2) { 0.0 } else { draw_scale(edit rng, 2e5, 2e6) }
+    means = add(Sample.iron.peaks(iron), draw_hump(edit rng, 1e7))
+
+    // Iron's second line, with 12% of its counts, can sink into so bright a background.
+    expect 0.85 * iron <= math.sum(isolate(noisy(edit rng, means))) <= 1.05 * iron
+  }
+}
+
+test "drawn clean peaks are never taken for a hump, however wide they are or wherever they're cut" {
+  set_time_limit(120s)
+  sample = each(Sample.all)
+  var rng = random.new(Int(sample))
+  for _ in 0..50 {
+    means = sample.peaks(draw_scale(edit rng, 1e3, 1e9), draw_scale(edit rng, 0.1, 0.8))
+    reference = noisy(edit rng, means[rng.between(0, 100)..rng.between(1200, 2048)])
+    expect math.sum(isolate(reference)) == math.sum_of(reference, count => F64(count))
+  }
 }
