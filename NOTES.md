@@ -50,9 +50,14 @@
   - Among empty channels, or on an exactly flat floor, every count above the floor is kept. For
     that, a fifth of the channels must be empty, and no group of peaks may span more than a third of
     them plus 16. The faintest 64ths of the spectrum count as empty, up to 0.1% of its counts.
-  - On any other background, a peak may span a fifth of the channels plus 8. It must rise above the
-    channels beside it by five times their noise and tilt, or up to 25 times if it's wide, and by
-    more than two counts a channel. Its ends are put where it stands out the most.
+  - But not if there's a tube's hump: an unbroken level that holds over 0.5% of the counts, spans an
+    eighth of the channels plus 16, and ends at least twice as far from the first channel as it
+    starts. It must also span about ten widths of the tallest peak, or 1.25 if that is wider than
+    both a twentieth of the channels and half of those below it.
+  - On any other background, a peak may span a fifth of the channels plus 8, but no more than the
+    shortest hump that could start where it does. It must rise above the channels beside it by five
+    times their noise and tilt, or up to 25 times if it's wide, and by more than two counts a
+    channel. Its ends are put where it stands out the most.
 - A spot settles its own gain unless it's faint and the last good gain explains it about as well as
   any. It's faint if its elements together are less than 20 standard errors from zero.
 - Two gains explain a spot about equally well if their chi-squares are within 16, after adding 9 for

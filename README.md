@@ -131,13 +131,20 @@ takes about 0.2 s, and nearly a second at worst.
   rule in NOTES.md. With 200,000 counts in its peaks and up to as many under them, that moves a
   strength by less than 5%, and usually by less than 1%. But a spectrum can't settle where a tail
   ends, so the rule has limits:
-  - A hump that spans less than a third of the channels plus 16 is taken for a peak, and counts
-    toward the strength. On fewer than about 128 channels, a tube's hump can be that narrow.
+  - A hump is taken for a peak, and counts toward the strength, unless it spans an eighth of the
+    channels plus 16, spans ten peak widths, and ends at twice the energy where it starts. On 2,048
+    channels over 40 keV, a tube at 10 kV is safe with peaks up to 0.35 keV wide. But at 5 kV, 200,000
+    counts of calcium on as many of background double its strength, in `good` spots. On fewer than
+    about 32 channels, any tube's hump can be that narrow.
+  - Clean peaks that merge over as wide a stretch, or stand on a detector's shelf that does, are
+    treated as if they had a background.
   - On a background, a peak or a crowd of them is partly or wholly lost if it spans more than a
-    fifth of the channels, runs off the spectrum's end or is barely above the noise. The strength
-    then reads low, and bright spots may be marked poor.
-  - Crowded peaks on the hump's steep shoulder, like barium's, can be off by a quarter or more if
-    the reference has only a few thousand counts, or is nine tenths background.
+    fifth of the channels (an eighth at low energies), runs off the spectrum's end or is barely above
+    the noise. The strength then reads low, and bright spots may be marked poor.
+  - Crowded or very wide peaks on the hump's steep shoulder, like barium's or the tube's scatter, can
+    be off by 15%. They can be off by a quarter or more if the reference has only a few thousand
+    counts, or is nine tenths background. Barium's merge into one when they're about 0.3 keV wide,
+    and then its background still counts at 12 kV or less.
 - A bright element whose reference is off by a percent or two can pass for a trace of one that
   overlaps it. Counting noise is such a flaw, so give a reference more counts than its element has
   at any spot.
@@ -215,6 +222,7 @@ finite.
   widths, and that a faint peak with no reference is still marked there.
 - Removing a reference's background, and leaving a clean reference as it is. Strengths are compared
   with the truth for narrow, crowded and wide peaks on drawn backgrounds, on 128 to 8,192 channels.
+  Tubes of 10 to 25 kV are drawn on 2,048 channels alone.
   The test allows 1 in 100 references that are all background to be accepted.
 - Stretching a peak without changing its counts, and choosing the gain: that it's the true one, that
   ties and faint spots follow the rule, and that the search doesn't turn noise into pigment. Scans

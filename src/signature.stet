@@ -4,18 +4,22 @@
 // A spot's background is found by fitting known peaks, but here the peaks aren't known. A smooth
 // curve would climb into wide or crowded ones, so each peak is measured against its own flanks.
 import math
-import ./peak { Peak, max_width }
-import ./spectrum { Spectrum }
+import ./peak { Peak, max_width, shortest_hump }
+import ./spectrum { Crest, Spectrum }
 
 // A peak can be hidden by others in its flanks, until a pass has taken those away.
 const passes = 3
+
+// A hump that has less of the reference's counts in its floor adds only a few percent to a
+// strength.
+const min_floor_share = 0.005
 
 // Returns the element's counts in each channel, which are zero outside its peaks. Noise can make
 // one in a tail negative, and raising those to zero would add counts that the element doesn't have.
 pub fn isolate(reference: Spectrum) -> List<F64> {
   lowest = reference.min() else panic("a spectrum has channels")
   above_lowest = reference.map(count => F64(count - lowest))
-  if is_clean(above_lowest) { return above_lowest }
+  if is_among_empty_channels(above_lowest) and not has_hump(above_lowest) { return above_lowest }
 
   var background = reference.map(count => F64(count))
   noise = measure_noise(background)
@@ -23,8 +27,7 @@ pub fn isolate(reference: Spectrum) -> List<F64> {
   List.filled_by(reference.size, i => F64(reference[i]) - background[i])
 }
 
-// Whether the peaks stand among empty channels. A tube's hump may too, but it's wider.
-fn is_clean(counts: [F64]) -> Bool {
+fn is_among_empty_channels(counts: [F64]) -> Bool {
   // Channels are taken in blocks, since a faint background leaves many single ones empty.
   block = counts.size.ceil_div(64)
   totals = counts.chunks(block).map(chunk => math.sum(chunk))
@@ -43,6 +46,33 @@ fn least_occupied(totals: [F64]) -> F64 {
   }
 
   F64.infinity()
+}
+
+// At a low voltage, a tube's hump stands among empty channels too. But it has a long, unbroken
+// floor that reaches from some energy to twice that, where peaks alone would end or leave a gap.
+fn has_hump(counts: [F64]) -> Bool {
+  block = counts.size.ceil_div(256)
+  totals = counts.chunks(block).map(chunk => math.sum(chunk))
+  (crowd, least) = (longest_crowd(counts), min_floor_share * math.sum(totals))
+  for first in 0..totals.size {
+    end = first + max(shortest_hump(counts.size, first * block), crowd).ceil_div(block)
+    if end > totals.size { break }
+
+    floor = totals[first..end]
+    if floor.all(total => total * F64(floor.size) > least) { return true }
+  }
+
+  false
+}
+
+// Returns how many channels the peaks alone might cover with no gap, which is about ten widths.
+fn longest_crowd(counts: [F64]) -> Int {
+  // A crest that's so wide for its energy is no element's line, and may be the hump's own.
+  half = Crest(counts, share: 0.5)
+  if half.width > max(half.start / 2, counts.size / 20) { return half.width + half.width / 4 }
+
+  // A hump widens a peak least near its top.
+  16 * Crest(counts, share: 0.75).width
 }
 
 // Returns a channel's variance for each count in it. That's 1 for counting noise, but a reference
