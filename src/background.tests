@@ -1,7 +1,9 @@
 import random
+import ./detector { noiseless }
 import ./labs { draw_scale }
+import ./references { Reference }
 import ./report { Report }
-import ./tube { Sample, add, clean_references, hump }
+import ./tube { Sample, add, clean_references, hump, lone_peak }
 
 const plaster: List<Sample> = [:sulfur, :potassium, :calcium, :iron]
 
@@ -98,4 +100,21 @@ test "a faint peak with no reference makes a spot poor, even on the tube's edge"
   var rng = random.new(5)
   spot = add(stranger.peaks(1000.0, width), hump(3e4))
   expect Report.of_noisy(edit rng, clean_references([:iron], width), spot, 20).good_spots() == 0
+}
+
+test "references for the tube's scatter give good spots and true strengths" {
+  samples: List<Sample> = each([:iron], [:iron, :calcium])
+  var references = clean_references(samples)
+  var spot = add(Sample.iron.peaks(2000.0), hump(1e4)), rng = random.new(6)
+  for (name, counts, energy, width) in [("C1", 3000.0, 19.0, 1.0), ("C2", 600.0, 21.3, 1.1)] {
+    references.add(Reference { name, spectrum: noiseless(lone_peak(1e8, energy, width)) })
+    spot = add(spot, lone_peak(counts, energy, width))
+  }
+
+  report = Report.of_noisy(edit rng, references, spot, 200)
+  expect report.good_spots() >= 190
+  expect (report.mean("iron") - 2000.0).abs() < 40.0
+  expect (report.mean("C1") - 3000.0).abs() < 300.0
+  expect (report.mean("C2") - 600.0).abs() < 60.0
+  if samples.has(:calcium) { expect report.numbers("calcium").size <= 6 }
 }
