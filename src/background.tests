@@ -118,3 +118,42 @@ test "references for the tube's scatter give good spots and true strengths" {
   expect (report.mean("C2") - 600.0).abs() < 60.0
   if samples.has(:calcium) { expect report.numbers("calcium").size <= 6 }
 }
+
+test "adding drawn references far from the others spoils no scan, whatever their widths" {
+  set_time_limit(120s)
+  var rng = random.new(each(0..20))
+  width = draw_scale(edit rng, 0.12, 0.35)
+  var references = clean_references(plaster[rng.below(4)..], width)
+  var spot = hump(draw_scale(edit rng, 1e4, 1e5), 40.0, cutoff: draw_scale(edit rng, 3.0, 8.0))
+  spot = add(spot, Sample.iron.peaks(1e5, width))
+  var energies: List<F64> = [12.0, 17.0, 22.0, 27.0, 32.0], present: List<Text> = ["iron"]
+  rng.shuffle(edit energies)
+  for energy in energies {
+    (name, own_width) = ("at{energy}", draw_scale(edit rng, 0.1, 2.0))
+    references.add(Reference { name, spectrum: noiseless(lone_peak(1e8, energy, own_width)) })
+    if rng.chance(0.5) {
+      spot = add(spot, lone_peak(1e5, energy, own_width))
+      present.push(name)
+    }
+
+    report = Report.of_noisy(edit rng, references, spot, 20)
+    expect report.good_spots() >= 18
+    for reference in references.all {
+      if present.has(reference.name) {
+        expect (report.mean(reference.name) - 1e5).abs() < 2000.0
+      } else {
+        expect report.numbers(reference.name).size <= 2
+      }
+    }
+  }
+}
+
+test "narrow references don't get wide ones refused, even if only lesser peaks tell those apart" {
+  var references = clean_references([:lead], width: 1.0), rng = random.new(7)
+  references.add(Reference { name: "rival", spectrum: noiseless(lone_peak(1e8, 10.55, 1.0)) })
+  spot = add(Sample.lead.peaks(1e5, width: 1.0), hump(1e4))
+  for narrow in clean_references(plaster).all {
+    references.add(narrow)
+    expect (Report.of_noisy(edit rng, references, spot, 20).mean("lead") - 1e5).abs() < 2000.0
+  }
+}
