@@ -11,8 +11,8 @@
 3. Each spot lands in exactly its own grid cell, whichever way the probe was moving.
 4. Skipped spots stay blank.
 5. Every row comes back once, in wall order: top to bottom, and left to right.
-6. A smooth background, under a spot or under a reference, never passes for more pigment. Nor does
-   an overlapping element or a longer stay.
+6. Within README.md's limits, a smooth background, under a spot or under a reference, never passes
+   for pigment. Nor does an overlapping element or a longer stay.
 7. A spot that the references explain poorly is marked.
 8. Blank lines, wherever they come, change no reply but for an error's line number.
 9. No spot is fitted at a gain outside the limit, and a cell's strengths and mark come from the very
@@ -21,6 +21,8 @@
 11. Stretching a peak neither adds counts nor loses them, and the search for a gain doesn't turn noise
     into pigment.
 12. A tare changes only its own element's lines, and no gain or mark. A tare of 0 changes nothing.
+13. Adding a true reference whose peaks lie far from the others' doesn't turn a good scan poor, or get
+    another reference refused.
 
 ## Other rules
 - The noise limit's three standard errors are of counting noise alone. They don't allow for a flawed
@@ -38,12 +40,14 @@
   mustn't leave its replies unread for that long. A line may have 90,368 bytes.
 - A reference needs a new name and at least one count. At least 1% of its peaks' shape must be
   unlike the background and the other references.
-- A spot's background is a smooth curve of pieces, which span three peak widths, measured on the
-  references' peaks. A hump much wider than that is taken for background, and isn't marked poor.
-  - At low energies the pieces are shorter, to follow the tube's edge. For strengths and gains, one
-    spans an eighth of the channels below it, down to 0.9 peak widths.
-  - The mark has a fit of its own, so that those can't hide a peak with no reference. Its pieces span
-    a fifth of the channels below them, down to two widths.
+- A spot's background is a smooth curve of pieces, which span three widths of the narrowest
+  reference's tallest peak. A hump or a peak with no reference that's much wider than that is taken
+  for background, and isn't marked poor.
+  - For strengths and gains, a piece under a wider reference's peak spans at least 1.5 of its widths.
+    At low energies the pieces are shorter, to follow the tube's edge: one spans an eighth of the
+    channels below it, down to 0.9 widths of the peak that's there.
+  - The mark has a fit of its own, so that those can't hide a peak with no reference. At low energies
+    its pieces span a fifth of the channels below them, down to two of the narrowest widths.
   - No piece is much shorter than 8 channels, or a 128th of the spectrum.
 - In a reference, a peak's tails end where they meet the channels beside it. All that's outside the
   peaks, or under a curve that joins those channels, is background.

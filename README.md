@@ -125,7 +125,9 @@ takes about 0.2 s, and nearly a second at worst.
 
 ## Getting good maps
 - Give every sharp peak a reference, including the tube's own scattered lines, and leave out
-  channels that hold electronic noise. Otherwise every spot is marked poor.
+  channels that hold electronic noise. Otherwise every spot is marked poor. References may be as
+  wide as the tube's scatter, and needn't match in width. A wide peak that has no reference is taken
+  for background, and can move the strength of a wide one beside it.
 - A bright background with a sharp edge has the same effect, or can pass for an element (see below).
 - Send a reference's counts as they were measured. A smooth background under it is removed, by the
   rule in NOTES.md. With 200,000 counts in its peaks and up to as many under them, that moves a
@@ -220,6 +222,7 @@ finite.
   spots to nearly empty ones.
 - That a tube's edge doesn't pass for pigment within the table's limits, for drawn tubes and peak
   widths, and that a faint peak with no reference is still marked there.
+- That adding references far from the others spoils no scan, for drawn peaks 0.1 to 2 keV wide.
 - Removing a reference's background, and leaving a clean reference as it is. Strengths are compared
   with the truth for narrow, crowded and wide peaks on drawn backgrounds, on 128 to 8,192 channels.
   Tubes of 10 to 25 kV are drawn on 2,048 channels alone.

@@ -7,7 +7,10 @@ import ./vectors { multiply, subtract }
 // Pieces that span fewer peak widths than this begin to follow the peaks.
 const most_widths = 3.0
 
-// But a filter gives the tube's background an edge, which is steeper the lower it lies. To follow
+// Under a wider peak than the narrowest, they grow no longer than it needs to stand out from them.
+const most_own_widths = 1.5
+
+// A filter gives the tube's background an edge, which is steeper the lower it lies. To follow
 // that, a piece spans only a share of the channels below it, down to the fewest peak widths.
 pub table Flex | share: F64 | fewest_widths: F64 {
   stiff        | 0.2        | 2.0
@@ -24,12 +27,23 @@ fn Hump.end(self) -> Int { @start + @heights.size }
 
 pub type Background { channels: Size, humps: List<Hump> }
 
-// peak_width is in channels, at half of a typical peak's height.
-pub fn Background.new(channels: Size, peak_width: Size, flex: Flex) -> Background {
+// peak_widths has a width for each channel, of the peaks that the background mustn't follow there.
+pub fn Background.new(peak_widths: [F64], flex: Flex) -> Background {
+  channels = peak_widths.size
+  narrowest = peak_widths.min() else panic("a spectrum has channels")
+
   // The outer humps need three more knots at each end. Any would give the same curves.
   end = F64(channels)
-  var knots: List<F64> = [end + 3.0, end + 2.0, end + 1.0]
-  knots.extend(knots_for(channels, F64(peak_width), flex))
+  var knots: List<F64> = [end + 3.0, end + 2.0, end + 1.0, end], knot = end
+  while knot > 0.0 {
+    // Each stretch takes the knots of its own width, so a wide peak moves none that are far from
+    // it.
+    own = knots_for(channels, peak_widths[knot.to_int_clamped(0, channels - 1)], narrowest, flex)
+    nearest = own.find_min_by(other => (other - knot).abs()) else panic("the ends are knots")
+    knot = own[min(nearest + 1, own.size - 1)]
+    knots.push(knot)
+  }
+
   knots.extend([-1.0, -2.0, -3.0])
   knots.reverse()
   humps = List.filled_by(knots.size - 4, i => hump_on(knots[i..i + 5], channels))
@@ -37,12 +51,13 @@ pub fn Background.new(channels: Size, peak_width: Size, flex: Flex) -> Backgroun
 }
 
 // Returns where the pieces meet for peaks of one width, from the spectrum's end down to 0.
-fn knots_for(channels: Size, peak_width: F64, flex: Flex) -> List<F64> {
+fn knots_for(channels: Size, peak_width: F64, narrowest: F64, flex: Flex) -> List<F64> {
   shortest = max(min_piece_channels, F64(channels) / max_pieces)
+  longest = max(most_widths * narrowest, most_own_widths * peak_width)
   var knot = F64(channels)
   var knots: List<F64> = [knot]
   while knot > 0.0 {
-    wanted = (flex.share * knot).clamp(flex.fewest_widths * peak_width, most_widths * peak_width)
+    wanted = max(min(flex.share * knot, longest), flex.fewest_widths * peak_width)
 
     // Dividing what's left evenly leaves no sliver. The small term allows for rounding.
     knot -= knot / (knot / max(wanted, shortest) - 1e-9).ceil()

@@ -8,7 +8,9 @@ import ./tube { Sample, add, clean_references, hump, lone_peak }
 const plaster: List<Sample> = [:sulfur, :potassium, :calcium, :iron]
 
 fn remove(values: List<F64>) -> List<F64> {
-  Background(values.size, 17, :stiff).remover(List.filled(values.size, 1.0)).remove(values)
+  Background(List.filled(values.size, 17.0), :stiff)
+    .remover(List.filled(values.size, 1.0))
+    .remove(values)
 }
 
 fn curve(channels: Size, f: fn(F64) -> F64) -> List<F64> {
@@ -19,7 +21,7 @@ test "a cubic is removed, whatever the channels and their scales" {
   channels = each(16, 17, 31, 32, 500, 513, 8192)
   scales = List.filled_by(channels, channel => F64(1 + channel % 7))
   cubic = curve(channels, x => 900.0 - 700.0 * x + 300.0 * x.powi(3))
-  left = Background(channels, each(1, 5, channels), each(Flex.all))
+  left = Background(List.filled(channels, F64(each(1, 5, channels))), each(Flex.all))
     .remover(scales)
     .remove(multiply(cubic, scales))
   expect left.all(value => value.abs() < 1e-3)

@@ -9,6 +9,7 @@ import ./signature
 import ./spectrum { Spectrum, peak_width }
 import ./stretch { Cut, stretch }
 import ./vectors { multiply, subtract }
+import ./widths
 
 // How often a fit is redone with the noise that the last one predicts.
 const refits = 2
@@ -80,11 +81,12 @@ pub fn Fitter.new(references: References) -> Fitter {
 }
 
 fn fitter_for(take shapes: List<List<F64>>, channels: Size) -> Fitter {
-  widths = shapes.map(shape => peak_width(shape)).sorted()
-  typical = widths[(widths.size - 1) / 2]
-  supple = Background(channels, typical, :supple)
-  stiff = Background(channels, typical, :stiff)
-  Fitter { channels, shapes, narrowest_peak: widths[0], supple, stiff }
+  supple = Background(widths.by_channel(shapes, channels), :supple)
+
+  // This one ignores wide peaks, so that another reference never makes it stiffer.
+  stiff = Background(List.filled(channels, widths.narrowest(shapes)), :stiff)
+  narrowest_peak = shapes.map(shape => peak_width(shape)).min() else panic("a scan has references")
+  Fitter { channels, shapes, narrowest_peak, supple, stiff }
 }
 
 // A reference with no peaks gets a flat shape, which can't be told from the background.

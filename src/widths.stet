@@ -1,0 +1,39 @@
+// Measures the references' peaks, which set how long the background's pieces are. A width is in
+// channels, at half of a peak's height.
+import ./spectrum { Crest }
+
+// A reference's peaks cover the channels that reach this share of its highest.
+const min_height = 0.01
+
+// Returns the width of the narrowest among the shapes' tallest peaks.
+pub fn narrowest(shapes: [List<F64>]) -> F64 {
+  shapes.map(shape => measure(shape)).min() else panic("a scan has references")
+}
+
+// Returns the width of the widest peak that covers each channel, or the narrowest where none does.
+pub fn by_channel(shapes: [List<F64>], channels: Size) -> List<F64> {
+  var widths = List.filled(channels, narrowest(shapes))
+  for shape in shapes {
+    foot = min_height * (shape.max() else panic("a spectrum has channels"))
+    var start = 0
+    for run in shape.chunks_by(height => height >= foot) {
+      if run[0] >= foot {
+        own = measure(run)
+        for edit width in widths[start..start + run.size] { width = max(width, own) }
+      }
+
+      start += run.size
+    }
+  }
+
+  widths
+}
+
+// Equal peaks can have a channel more or less above half their height, by how they fall on the
+// channels. Following their sides between the channels gives them equal widths.
+fn measure(heights: [F64]) -> F64 {
+  Crest { start, width, level } = Crest(heights, share: 0.5)
+  (first, last) = (heights[start], heights[start + width - 1])
+  (before, after) = (heights.get(start - 1) else 0.0, heights.get(start + width) else 0.0)
+  (F64(width - 1) + (first - level) / (first - before) + (last - level) / (last - after)).round()
+}
