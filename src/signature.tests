@@ -3,7 +3,7 @@ import ./detector { noiseless, noisy, references_of }
 import ./drift { Drift }
 import ./labs { draw_scale }
 import ./report { Report }
-import ./tube { Sample, add, hump, lone_peak }
+import ./tube { Sample, add, hump, lone_peak, with_total }
 
 fn expect_isolated(peaks: [Int], background: fn(Int) -> Int) {
   reference = List.filled_by(peaks.size, channel => u32(peaks[channel] + background(channel)))
@@ -118,4 +118,23 @@ test "drawn clean peaks are never taken for a hump, however wide they are or whe
     reference = noisy(edit rng, means[rng.between(0, 100)..rng.between(1200, 2048)])
     expect math.sum(isolate(reference)) == math.sum_of(reference, count => F64(count))
   }
+}
+
+// Returns a reference that has as many counts of background as its peaks have.
+fn measured(edit rng: random.Rng, peaks: [F64], tube: [F64]) -> Spectrum {
+  noisy(edit rng, add(peaks, with_total(math.sum(peaks), tube)))
+}
+
+test "measured references leave bright spots of iron good, and free of cobalt" {
+  set_time_limit(120s)
+  spot = add(Sample.iron.peaks(5e5), hump(1e4))
+  var rng = random.new(2)
+  reports = List.filled_by(20, _ => {
+    spectra = [Sample.iron, :cobalt].map(sample => measured(edit rng, sample.peaks(5e6), hump(1.0)))
+    Report.of_noisy(edit rng, references_of(spectra), spot, 10)
+  })
+
+  expect reports.sum(report => report.good_spots()) >= 190
+  expect reports.sum(report => report.numbers("E1").size) <= 10
+  expect (math.sum_of(reports, report => report.mean("E0")) / 20.0 - 5e5).abs() < 5000.0
 }
