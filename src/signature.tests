@@ -138,3 +138,31 @@ test "measured references leave bright spots of iron good, and free of cobalt" {
   expect reports.sum(report => report.numbers("E1").size) <= 10
   expect (math.sum_of(reports, report => report.mean("E0")) / 20.0 - 5e5).abs() < 5000.0
 }
+
+// README.md asks for ten times a spot's counts. The neighbor is absent.
+test "drawn references with ten times a spot's counts explain it, and add no neighbor" {
+  set_time_limit(120s)
+  (sample, neighbor) = each(
+    (Sample.iron, Sample.cobalt),
+    (:cobalt, :iron),
+    (:calcium, :potassium),
+    (:sulfur, :potassium),
+    (:lead, :cobalt),
+  )
+  var rng = random.new(Int(sample)), good = 0, false_detections = 0
+  for _ in 0..40 {
+    (width, counts) = (draw_scale(edit rng, 0.12, 0.25), draw_scale(edit rng, 1e4, 5e5))
+    tube = hump(1.0, draw_scale(edit rng, 15.0, 50.0), cutoff: draw_scale(edit rng, 3.0, 5.0))
+    spectra =
+      [sample, neighbor].map(own => measured(edit rng, own.peaks(10.0 * counts, width), tube))
+    spot =
+      add(sample.peaks(counts, width), with_total(counts * draw_scale(edit rng, 0.02, 0.5), tube))
+    report = Report.of_noisy(edit rng, references_of(spectra), spot, 5)
+    expect (report.mean("E0") / counts - 1.0).abs() < 0.03
+    good += report.good_spots()
+    false_detections += report.numbers("E1").size
+  }
+
+  expect good >= 190
+  expect false_detections <= 10
+}
