@@ -62,6 +62,9 @@
     shortest hump that could start where it does. It must rise above the channels beside it by five
     times their noise and tilt, or up to 25 times if it's wide, and by more than two counts a
     channel. Its ends are put where it stands out the most.
+  - If a peak stands 20 standard deviations clear of that background over 1.5 widths, its tails are
+    redrawn from there, along a bell curve, for two more widths. A channel that's five deviations
+    above the curve keeps its counts.
 - A spot settles its own gain unless it's faint and the last good gain explains it about as well as
   any. It's faint if its elements together are less than 20 standard errors from zero.
 - Two gains explain a spot about equally well if their chi-squares are within 16, after adding 9 for

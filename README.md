@@ -147,6 +147,14 @@ takes about 0.2 s, and nearly a second at worst.
     be off by 15%. They can be off by a quarter or more if the reference has only a few thousand
     counts, or is nine tenths background. Barium's merge into one when they're about 0.3 keV wide,
     and then its background still counts at 12 kV or less.
+- A reference on a background needs ten times as many counts in its peaks as its element has at any
+  spot, and no more under them than in them. So spots of 500,000 counts of iron need 5,000,000. Its
+  tails are redrawn as a bell curve's where they sink into the noise, and a weaker one may not settle
+  them. Bright spots are then `poor`, or show a trace of an overlapping element. Some need more care:
+  - Spots of millions of counts need references with far less background. So do spots of over about
+    50,000 for peaks on the hump's shoulder, like sulfur's and potassium's, or 5,000 for barium's.
+  - Peaks with longer tails than a bell curve's need a hundred times the counts. If a tail runs for
+    several widths, it's partly lost, and only a reference with no background will do.
 - A bright element whose reference is off by a percent or two can pass for a trace of one that
   overlaps it. Counting noise is such a flaw, so give a reference more counts than its element has
   at any spot.
@@ -227,6 +235,8 @@ finite.
   with the truth for narrow, crowded and wide peaks on drawn backgrounds, on 128 to 8,192 channels.
   Tubes of 10 to 25 kV are drawn on 2,048 channels alone.
   The test allows 1 in 100 references that are all background to be accepted.
+- That references on a background, with ten times a spot's counts, leave it `good` and add no other
+  element. The test allows 1 in 20 spots to miss either, and all its peaks are bell curves.
 - Stretching a peak without changing its counts, and choosing the gain: that it's the true one, that
   ties and faint spots follow the rule, and that the search doesn't turn noise into pigment. Scans
   whose gain creeps or jumps are compared with the truth, mostly on one detector of 2,048 channels.

@@ -6,6 +6,7 @@
 import math
 import ./peak { Peak, max_width, shortest_hump }
 import ./spectrum { Crest, Spectrum }
+import ./tails
 
 // A peak can be hidden by others in its flanks, until a pass has taken those away.
 const passes = 3
@@ -24,7 +25,8 @@ pub fn isolate(reference: Spectrum) -> List<F64> {
   var background = reference.map(count => F64(count))
   noise = measure_noise(background)
   for _ in 0..passes { remove_peaks(edit background, noise) }
-  List.filled_by(reference.size, i => F64(reference[i]) - background[i])
+  peaks = List.filled_by(reference.size, i => F64(reference[i]) - background[i])
+  tails.redraw(peaks, deviations: background.map(count => (noise * max(count, 1.0)).sqrt()))
 }
 
 fn is_among_empty_channels(counts: [F64]) -> Bool {

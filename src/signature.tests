@@ -166,3 +166,9 @@ test "drawn references with ten times a spot's counts explain it, and add no nei
   expect good >= 190
   expect false_detections <= 10
 }
+
+test "a second line that only makes a shoulder isn't drawn out into a long tail" {
+  var rng = random.new(each(0..20))
+  reference = measured(edit rng, Sample.calcium.peaks(5e4, width: 0.25), hump(1.0))
+  expect_strength(reference, Sample.calcium.peaks(5e3, width: 0.25), 5e3, tolerance: 0.05)
+}

@@ -1,0 +1,57 @@
+// Redraws the tails of a reference's peaks, where they sink into the noise of its background. A
+// bright spot on a faint background measures those channels far better than the reference did, so
+// it wouldn't match a tail that was cut off, or one that kept the noise.
+import arrays
+import ./spectrum { peak_width }
+
+// A channel is clear if it stands this many standard deviations above the background.
+const clear_deviations = 20.0
+
+// A channel that stands this far above a redrawn tail holds something else, such as a faint line.
+const other_deviations = 5.0
+
+// A tail's logarithm bends by at least this much over one width. That's a third of a bell curve's.
+const min_bend = 1.85
+
+// `peaks` has the counts above the background, and `deviations` has that background's noise.
+pub fn redraw(peaks: [F64], deviations: [F64]) -> List<F64> {
+  require peaks.size == deviations.size
+
+  width = peak_width(peaks)
+  is_clear = List.filled_by(peaks.size, i => peaks[i] > clear_deviations * deviations[i])
+  var tails: List<F64?> = List.filled(peaks.size, none), start = 0
+  for run in is_clear.chunks_by(clear => clear) {
+    // A shorter run shows too little of a peak's sides to go on from.
+    if run[0] and run.size >= max((3 * width).ceil_div(2), 3) {
+      add_tail(edit tails, peaks, width, last: start, outward: -1)
+      add_tail(edit tails, peaks, width, last: start + run.size - 1, outward: 1)
+    }
+
+    start += run.size
+  }
+
+  List.filled_by(peaks.size, i => {
+    tail = tails[i] else return peaks[i]
+    if is_clear[i] or peaks[i] - tail > other_deviations * deviations[i] { return peaks[i] }
+    min(tail, clear_deviations * deviations[i])  // Any higher, and the channel would be clear.
+  })
+}
+
+// Carries a peak's side on for two widths past its last clear channel, along the bell curve through
+// three of its channels. The logarithm of a bell curve is a parabola.
+fn add_tail(edit tails: [F64?], peaks: [F64], width: Size, last: Int, outward: Int) {
+  step = max(width / 2, 1)
+  [low, middle, high] = arrays.map([0, 1, 2], steps => peaks[last - outward * steps * step].ln())
+
+  // A tail never rises or levels off, though a side with a shoulder may seem about to.
+  slope = min(low - middle, 0.0)
+  bend = min(low - 2.0 * middle + high, -min_bend * (F64(step) / F64(width)).powi(2))
+  for distance in 1..=2 * width {
+    channel = last + outward * distance
+    if not 0 <= channel < tails.size { break }
+
+    steps = F64(distance) / F64(step)
+    height = (low + steps * (slope + bend * (steps + 1.0) / 2.0)).exp()
+    tails[channel] = (tails[channel] else 0.0) + height
+  }
+}
