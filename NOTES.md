@@ -57,7 +57,8 @@
   - But not if there's a tube's hump: an unbroken level that holds over 0.5% of the counts, spans an
     eighth of the channels plus 16, and ends at least twice as far from the first channel as it
     starts. It must also span about ten widths of the tallest peak, or 1.25 if that is wider than
-    both a twentieth of the channels and half of those below it.
+    both a twentieth of the channels and half of those below it. A level that runs from the first
+    channel and ends within about three widths of a peak is a detector's shelf, and no hump.
   - On any other background, a peak may span a fifth of the channels plus 8, but no more than the
     shortest hump that could start where it does. It must rise above the channels beside it by five
     times their noise and tilt, or up to 25 times if it's wide, and by more than two counts a

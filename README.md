@@ -138,8 +138,7 @@ takes about 0.2 s, and nearly a second at worst.
     channels over 40 keV, a tube at 10 kV is safe with peaks up to 0.35 keV wide. But at 5 kV, 200,000
     counts of calcium on as many of background double its strength, in `good` spots. On fewer than
     about 32 channels, any tube's hump can be that narrow.
-  - Clean peaks that merge over as wide a stretch, or stand on a detector's shelf that does, are
-    treated as if they had a background.
+  - Clean peaks that merge over as wide a stretch are treated as if they had a background.
   - On a background, a peak or a crowd of them is partly or wholly lost if it spans more than a
     fifth of the channels (an eighth at low energies), runs off the spectrum's end or is barely above
     the noise. The strength then reads low, and bright spots may be marked poor.

@@ -56,6 +56,8 @@ fn has_hump(counts: [F64]) -> Bool {
   block = counts.size.ceil_div(256)
   totals = counts.chunks(block).map(chunk => math.sum(chunk))
   (crowd, least) = (longest_crowd(counts), min_floor_share * math.sum(totals))
+  if is_shelf(totals, reach: crowd.ceil_div(3 * block)) { return false }
+
   for first in 0..totals.size {
     end = first + max(shortest_hump(counts.size, first * block), crowd).ceil_div(block)
     if end > totals.size { break }
@@ -65,6 +67,14 @@ fn has_hump(counts: [F64]) -> Bool {
   }
 
   false
+}
+
+// A detector's shelf is a floor too, but it's part of its peaks. It starts in the first channel and
+// ends within `reach` of a peak, where a hump would fade away.
+fn is_shelf(totals: [F64], reach: Size) -> Bool {
+  unbroken = totals[..totals.find(0.0) else totals.size]
+  median = unbroken.sorted().get(unbroken.size / 2) else return false
+  unbroken.last_items(reach).any(total => total > 2.0 * median)
 }
 
 // Returns how many channels the peaks alone might cover with no gap, which is about ten widths.

@@ -172,3 +172,17 @@ test "a second line that only makes a shoulder isn't drawn out into a long tail"
   reference = measured(edit rng, Sample.calcium.peaks(5e4, width: 0.25), hump(1.0))
   expect_strength(reference, Sample.calcium.peaks(5e3, width: 0.25), 5e3, tolerance: 0.05)
 }
+
+test "a detector's shelf isn't taken for a hump, nor a hump that's cut short for a shelf" {
+  peaks = each(Sample.iron, :cobalt).peaks(1e8)
+  var shelved = copy peaks, level = 0.0
+  for channel, edit mean in reverse shelved {
+    level += 0.15 * mean / F64(channel + 1)
+    mean += level
+  }
+
+  expect (math.sum(isolate(noiseless(shelved))) / 1.15e8 - 1.0).abs() < 0.001
+
+  cut = add(peaks, hump(1e8, kilovolts: 10.0, cutoff: each(1.0, 3.0)))[100..]
+  expect (math.sum(isolate(noiseless(cut))) / 1e8 - 1.0).abs() < 0.01
+}
