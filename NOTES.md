@@ -1,8 +1,7 @@
 # Notes
 
 ## Open questions about the spec
-- **What should a spot show when its tare leaves only noise, or less than nothing?** The ticket just
-  subtracts the tare. Here it's `nd`, by rules 1 and 2, so a tare can turn a number into `nd`.
+None.
 
 ## Rules that must always hold
 1. No element's strength is ever negative, whatever the references and their tares are.

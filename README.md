@@ -86,10 +86,28 @@ A spot that read `2300` then reads `2000`. The name must be spelled just as its 
 the rate is from 0 to 1,000,000. Each reference's tare starts at 0, and holds until another replaces
 it. Other elements, gains and marks stay as they were.
 
-Where the wall has no iron, what's left is noise and reads `nd`. A tare can't take that noise off, so
+Where a tare leaves only noise, or less than nothing, a spot reads `nd`. A tare can't take that noise off, so
 it takes more iron to be detected than on a scanner that adds none. The rate is taken as exact, and
 if it's too low, the rest passes for pigment in long spots. So measure it with the references that
 you scan with.
+
+### The scanner's lines in a reference
+A spectrum can't say whose a peak is, so **every peak in a reference counts as that element's.** If a
+calcium reference has the scanner's iron in it, the fit gives calcium some of a spot's iron, and the
+tare then takes the scanner's iron off again. Say that it has 300,000 counts of iron to 20,000,000 of
+calcium. Beside 20,000 of calcium, a wall's 2,000 of iron reads about 1,700, and its 250 reads `nd`,
+in `good` spots. A tube's line in a reference adds to that element's strength in the same way.
+
+So take those lines out of each reference before you send it:
+1. Run the scanner on a blank, with no pigment. Its peaks are the scanner's and the tube's lines.
+2. Find the channels within two peak widths of each line, and join any stretches that nearly touch.
+   For iron's two lines, 0.156 keV wide on 2,048 channels over 40 keV, that's 311 to 377, from 0.
+3. In the reference, bridge each stretch: replace its counts with a straight line, from the mean of
+   the five channels before it to the mean of the five after it. Round to whole counts.
+
+If a stretch overlaps the element's own peaks, as iron's does cobalt's, bridge it in the blank instead.
+Subtract what that took off the blank from the reference, scaled to the same live time, and raise any
+negative count to 0. Leave iron's lines in iron's own reference, and the tube's in theirs.
 
 ## Following the detector's drift
 As a detector warms or cools, its peaks slide away from the references'. A spot's gain is how far its
@@ -129,7 +147,8 @@ takes about 0.2 s, and nearly a second at worst.
   wide as the tube's scatter, and needn't match in width. A wide peak that has no reference is taken
   for background, and can move the strength of a wide one beside it.
 - A bright background with a sharp edge has the same effect, or can pass for an element (see below).
-- Send a reference's counts as they were measured. A smooth background under it is removed, by the
+- Send a reference's counts as they were measured, less the scanner's and the tube's lines (see
+  above). A smooth background under it is removed, by the
   rule in NOTES.md. With 200,000 counts in its peaks and up to as many under them, that moves a
   strength by less than 5%, and usually by less than 1%. But a spectrum can't settle where a tail
   ends, so the rule has limits:

@@ -2,6 +2,9 @@ import math
 import random
 import ./detector { Element, means, noiseless, noisy, references_for }
 import ./fresco { painted, palette }
+import ./references { Reference }
+import ./report { Report }
+import ./tube { Sample, add, clean_references, hump, lone_peak }
 
 fn new_scan(drift: Drift = Drift {}) -> Scan {
   Scan(references_for([:iron, :lead]), Grid { columns: 3, rows: 3, start: :left }, drift)
@@ -96,4 +99,62 @@ test "the noise in the scanner's own iron rarely passes for the wall's" {
 test "iron that's fainter than the scanner's own is still detected" {
   spots = plaster(50, iron: 450.0, dwells: [2.0], gain: 1.0)
   expect IronRow(spots, Drift {}, tare: 300.0).strengths.size == 50
+}
+
+// README.md's way to take a line out of a reference: join the five channels on either side of it.
+fn bridge(edit spectrum: [u32], first: Int, last: Int) {
+  before = math.sum_of(spectrum[first - 5..first], count => F64(count)) / 5.0
+  after = math.sum_of(spectrum[last + 1..last + 6], count => F64(count)) / 5.0
+  for channel in first..=last {
+    level = before + (after - before) * F64(channel - first) / F64(last - first)
+    spectrum[channel] = u32(level.round().to_int() else panic("it's between two counts"))
+  }
+}
+
+// Scans 20,000 counts of calcium, the wall's iron, and the scanner's 300, which are tared.
+fn scan_beside_calcium(calcium: Spectrum, iron: F64) -> Report {
+  var references = clean_references([:iron]), rng = random.new(8)
+  references.add(Reference { name: "calcium", spectrum: calcium })
+  references.set_tare("iron", 300.0)
+  spot = add(add(Sample.calcium.peaks(2e4), Sample.iron.peaks(iron + 300.0)), hump(1e4))
+  Report.of_noisy(edit rng, references, spot, 200)
+}
+
+test "the scanner's iron in another reference counts as that element's, and comes off again" {
+  calcium = noiseless(add(Sample.calcium.peaks(2e7), Sample.iron.peaks(3e5)))
+  report = scan_beside_calcium(calcium, iron: 2000.0)
+  expect (report.mean("iron") - 1700.0).abs() < 20.0
+  expect (report.mean("calcium") - 20_300.0).abs() < 50.0
+}
+
+test "with the scanner's and the tube's lines bridged, a tare leaves just the wall's iron" {
+  own = add(Sample.calcium.peaks(2e7), Sample.iron.peaks(3e5))
+  tube = add(hump(2e7), lone_peak(4e6, 20.2, width: 0.156))
+  var rng = random.new(9)
+  var calcium = each(noiseless(own), noisy(edit rng, add(own, tube)))
+  bridge(edit calcium, 311, 377)
+  bridge(edit calcium, 1018, 1050)
+
+  (iron, tolerance) = each((2000.0, 0.02), (250.0, 0.05))
+  report = scan_beside_calcium(calcium, iron)
+  expect report.good_spots_with("iron") >= 190
+  expect (report.mean("iron") / iron - 1.0).abs() < tolerance
+  expect (report.mean("calcium") / 2e4 - 1.0).abs() < 0.005
+}
+
+test "a scanner's line that overlaps the element's own can be subtracted, by a blank run" {
+  scanner = add(Sample.iron.peaks(3e5), hump(2e6))
+  var rng = random.new(10)
+  (blank, seen) =
+    (noisy(edit rng, scanner), noisy(edit rng, add(Sample.cobalt.peaks(2e7), scanner)))
+  var bridged = copy blank
+  bridge(edit bridged, 311, 377)
+  spectrum =
+    List.filled_by(seen.size, i => u32(max(Int(seen[i]) - Int(blank[i]) + Int(bridged[i]), 0)))
+
+  var references = clean_references([:iron])
+  references.add(Reference { name: "cobalt", spectrum })
+  references.set_tare("iron", 300.0)
+  spot = add(add(Sample.cobalt.peaks(2e4), Sample.iron.peaks(2300.0)), hump(1e4))
+  expect (Report.of_noisy(edit rng, references, spot, 200).mean("iron") - 2000.0).abs() < 40.0
 }
