@@ -142,8 +142,8 @@ pub fn Fitter.shapes_at(self, gain: F64, cut: Cut) -> List<List<F64>> {
 }
 
 fn Fitter.fit_with_variances(self, counts: [F64], variances: [F64]) -> Fit {
-  blend = @blend(@supple, counts, variances)
   expected = @blend(@stiff, counts, variances).expected
+  blend = @blend(@supple, counts, variances)
   var background = expected
   for i, amount in blend.amounts { subtract(edit background, amount, @shapes[i]) }
 
