@@ -36,8 +36,7 @@ pub fn Background.new(peak_widths: [F64], flex: Flex) -> Background {
   end = F64(channels)
   var knots: List<F64> = [end + 3.0, end + 2.0, end + 1.0, end], knot = end
   while knot > 0.0 {
-    // Each stretch takes the knots of its own width, so a wide peak moves none that are far from
-    // it.
+    // Each stretch takes the knots of its own width, so a wide peak moves no distant ones.
     own = knots_for(channels, peak_widths[knot.to_int_clamped(0, channels - 1)], narrowest, flex)
     nearest = own.find_min_by(other => (other - knot).abs()) else panic("the ends are knots")
     knot = own[min(nearest + 1, own.size - 1)]

@@ -11,8 +11,7 @@ import ./tails
 // A peak can be hidden by others in its flanks, until a pass has taken those away.
 const passes = 3
 
-// A hump that has less of the reference's counts in its floor adds only a few percent to a
-// strength.
+// A hump with less of the counts in its floor adds only a few percent to a strength.
 const min_floor_share = 0.005
 
 // Returns the element's counts in each channel, which are zero outside its peaks. Noise can make
@@ -56,9 +55,7 @@ fn has_hump(counts: [F64]) -> Bool {
   block = counts.size.ceil_div(256)
   totals = counts.chunks(block).map(chunk => math.sum(chunk))
   (crowd, least) = (longest_crowd(counts), min_floor_share * math.sum(totals))
-  if is_shelf(totals, reach: crowd.ceil_div(3 * block)) { return false }
-
-  for first in 0..totals.size {
+  for first in shelf_end(totals, reach: crowd.ceil_div(3 * block))..totals.size {
     end = first + max(shortest_hump(counts.size, first * block), crowd).ceil_div(block)
     if end > totals.size { break }
 
@@ -70,11 +67,11 @@ fn has_hump(counts: [F64]) -> Bool {
 }
 
 // A detector's shelf is a floor too, but it's part of its peaks. It starts in the first channel and
-// ends within `reach` of a peak, where a hump would fade away.
-fn is_shelf(totals: [F64], reach: Size) -> Bool {
+// ends within `reach` of a peak, where a hump would fade away. Returns 0 if there's none.
+fn shelf_end(totals: [F64], reach: Size) -> Size {
   unbroken = totals[..totals.find(0.0) else totals.size]
-  median = unbroken.sorted().get(unbroken.size / 2) else return false
-  unbroken.last_items(reach).any(total => total > 2.0 * median)
+  median = unbroken.sorted().get(unbroken.size / 2) else return 0
+  if unbroken.last_items(reach).any(total => total > 2.0 * median) { unbroken.size } else { 0 }
 }
 
 // Returns how many channels the peaks alone might cover with no gap, which is about ten widths.

@@ -186,3 +186,9 @@ test "a detector's shelf isn't taken for a hump, nor a hump that's cut short for
   cut = add(peaks, hump(1e8, kilovolts: 10.0, cutoff: each(1.0, 3.0)))[100..]
   expect (math.sum(isolate(noiseless(cut))) / 1e8 - 1.0).abs() < 0.01
 }
+
+test "a peak in the first channels doesn't hide a hump" {
+  peaks = add(lone_peak(2e4, 0.1, width: 0.156), Sample.iron.peaks(1.8e5))
+  reference = noiseless(add(peaks, hump(2e5, kilovolts: 12.0)))
+  expect math.sum(isolate(reference)) < 2.1e5
+}
