@@ -1,7 +1,9 @@
 # Notes
 
 ## Open questions about the spec
-None.
+- **Does rule 13 have to hold past README.md's limits for the tube's edge?** Here it needn't. A new
+  narrowest reference moves the background's pieces, which can tip a spot that was only just good, or
+  a reference that was only just distinct.
 
 ## Rules that must always hold
 1. No element's strength is ever negative, whatever the references and their tares are.

@@ -72,9 +72,9 @@ A line with no words is ignored. It gets no reply, but counts in the line number
 
 There can be 64 references, with names of up to 64 bytes. All spectra on a connection have the same
 16 to 8,192 channels, and a count is a whole number below 2³². A grid has up to 10,000 columns and
-10,000 rows, and a spot lasts from a microsecond to an hour. A spot takes about 2 ms with 12
-references of 2,048 channels, and 30 ms at the largest size. At that size, `scan` can take most of a
-second to find the references' peaks.
+10,000 rows, and a spot lasts from a microsecond to an hour. A spot takes about 1 ms with 12
+references of 2,048 channels, and 40 to 50 ms at the largest size, even with all 64 elements in it. At
+that size, `scan` can take most of a second to find the references' peaks.
 
 ## Taking off the scanner's own signal
 The scanner's metal parts glow in the beam. If its collimator adds 300 counts a second to iron's peaks,
@@ -138,25 +138,26 @@ wins. NOTES.md has the numbers. The rule has limits:
   so bright spots may be marked poor. Very bright ones need wider peaks still. The same goes for a
   reference whose peak is cut off by the spectrum's end.
 
-While following, a spot takes 1 to 4 ms with 15 references of 2,048 channels. At the largest size it
-takes about 0.2 s, and nearly a second at worst.
+While following, a spot takes 2 to 3 ms with 15 references of 2,048 channels. At the largest size it
+takes about 0.1 s with a few elements in it, and 0.25 to 0.35 s with all 64. A poor one can take half
+a second, and about a second at worst.
 
 ## Getting good maps
 - Give every sharp peak a reference, including the tube's own scattered lines, and leave out
-  channels that hold electronic noise. Otherwise every spot is marked poor. References may be as
-  wide as the tube's scatter, and needn't match in width. A wide peak that has no reference is taken
-  for background, and can move the strength of a wide one beside it.
+  channels that hold electronic noise. Otherwise every spot is marked poor.
 - A bright background with a sharp edge has the same effect, or can pass for an element (see below).
+- References may be as wide as the tube's scatter, and needn't match in width. A peak that has no
+  reference, and is much wider than the narrowest that has, is taken for background. It can move the
+  strength of a wide one beside it.
 - Send a reference's counts as they were measured, less the scanner's and the tube's lines (see
-  above). A smooth background under it is removed, by the
-  rule in NOTES.md. With 200,000 counts in its peaks and up to as many under them, that moves a
-  strength by less than 5%, and usually by less than 1%. But a spectrum can't settle where a tail
-  ends, so the rule has limits:
+  above). A smooth background under it is removed, by the rule in NOTES.md. With 200,000 counts in its
+  peaks and up to as many under them, that moves a strength by less than 5%, and usually by less than
+  1%. But a spectrum can't settle where a tail ends, so the rule has limits:
   - A hump is taken for a peak, and counts toward the strength, unless it spans an eighth of the
     channels plus 16, spans ten peak widths, and ends at twice the energy where it starts. On 2,048
     channels over 40 keV, a tube at 10 kV is safe with peaks up to 0.35 keV wide. But at 5 kV, 200,000
-    counts of calcium on as many of background double its strength, in `good` spots. On fewer than
-    about 32 channels, any tube's hump can be that narrow.
+    counts of calcium on as many of background double its strength, in `good` spots. With only a
+    few dozen channels, any tube's hump can be that narrow.
   - Clean peaks that merge over as wide a stretch are treated as if they had a background.
   - On a background, a peak or a crowd of them is partly or wholly lost if it spans more than a
     fifth of the channels (an eighth at low energies), runs off the spectrum's end or is barely above
@@ -189,17 +190,19 @@ the limit depends on the peaks' width, at half height, and on the counts in a sp
 |-|-|-|
 | 0.25 keV | 300,000 | 1,000,000 |
 | 0.35 keV | 100,000 | 1,000,000 |
-| 0.5 keV | 30,000 | 1,000,000 |
+| 0.5 keV | 30,000 | 300,000 |
 | 0.8 keV | 10,000 | 30,000 |
 
-These are the worst cases on 2,048 channels over 40 keV, for a background that's highest at 4 keV or
-above. If it's highest at 3 keV, divide the middle column by 3, and the last row by 10. Past the
-limits, spots turn `poor`, or sulfur, potassium or calcium can show in most of the `good` ones. Then
-use shorter spots, or leave out the channels at the edge.
+These are the worst cases on 2,048 channels over 40 keV, for a tube at 20 kV or more whose background
+is highest at 4 keV or above. Divide them by 10 for one as low as 10 kV, or highest at 3 keV, and by
+100 if it's highest at 1.5 keV. Past the limits, spots turn `poor`, or sulfur, potassium or calcium can
+show in most of the `good` ones. Another reference can then tip a spot either way. So use shorter
+spots, or leave out the channels at the edge.
 
 Allowing for the edge raises the noise limit there. On 100,000 counts of background, it takes about
 300 of sulfur to be detected with peaks 0.25 keV wide. With peaks 0.8 keV wide, calcium beside
-potassium can take several thousand.
+potassium can take several thousand. A peak there that has no reference needs up to about 500
+counts, on 30,000 of background, to make its spot `poor`, if peaks are up to 0.35 keV wide.
 
 ## What's checked
 **Proved.** These rules start from the parsed commands, and from the counts and errors that the fit
@@ -251,8 +254,8 @@ finite.
 - That adding references far from the others spoils no scan, for drawn peaks 0.1 to 2 keV wide.
 - Removing a reference's background, and leaving a clean reference as it is. Strengths are compared
   with the truth for narrow, crowded and wide peaks on drawn backgrounds, on 128 to 8,192 channels.
-  Tubes of 10 to 25 kV are drawn on 2,048 channels alone.
-  The test allows 1 in 100 references that are all background to be accepted.
+  Tubes of 10 to 25 kV are drawn on 2,048 channels alone. The test allows 1 in 100 references that
+  are all background to be accepted.
 - That references on a background, with ten times a spot's counts, leave it `good` and add no other
   element. The test allows 1 in 20 spots to miss either, and all its peaks are bell curves.
 - Stretching a peak without changing its counts, and choosing the gain: that it's the true one, that
@@ -260,6 +263,7 @@ finite.
   whose gain creeps or jumps are compared with the truth, mostly on one detector of 2,048 channels.
 - That the noise in the scanner's own counts rarely passes for pigment once they're tared, with or
   without drift. That's tried for iron, on one detector of 2,048 channels.
+- That the steps above take the scanner's iron and a tube's line out of a reference.
 - That a spot is poor when a bright edge has made its strengths wrong. The test allows 1 in 100 such
   spots to go unmarked.
 - Printing a strength to four digits, from 10⁻⁴ to 10³⁰, and the words `nd`, `good` and `poor`.

@@ -66,12 +66,13 @@ test "a trace of iron is found on the tube's hump" {
     >= 160
 }
 
-// The rows are those of README.md's table. Noise alone gives an element in about 1 spot in 700.
+// The rows cover README.md's table. Noise alone gives an element in about 1 spot in 700.
 test "within the limits, no drawn tube passes for pigment, on any drawn detector" {
   set_time_limit(120s)
   (narrowest, widest, good_up_to, bare_up_to) = each(
     (0.12, 0.25, 3e5, 1e6),
     (0.25, 0.35, 1e5, 1e6),
+    (0.35, 0.5, 3e4, 3e5),
     (0.35, 0.5, 3e4, 1e6),
     (0.5, 0.8, 1e4, 3e4),
   )
