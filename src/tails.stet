@@ -1,7 +1,6 @@
 // Redraws the tails of a reference's peaks, where they sink into the noise of its background. A
 // bright spot on a faint background measures those channels far better than the reference did, so
 // it wouldn't match a tail that was cut off, or one that kept the noise.
-import arrays
 import ./spectrum { peak_width }
 
 // A channel is clear if it stands this many standard deviations above the background.
@@ -41,7 +40,8 @@ pub fn redraw(peaks: [F64], deviations: [F64]) -> List<F64> {
 // three of its channels. The logarithm of a bell curve is a parabola.
 fn add_tail(edit tails: [F64?], peaks: [F64], width: Size, last: Int, outward: Int) {
   step = max(width / 2, 1)
-  [low, middle, high] = arrays.map([0, 1, 2], steps => peaks[last - outward * steps * step].ln())
+  inward = -outward * step
+  (low, middle, high) = (peaks[last].ln(), peaks[last + inward].ln(), peaks[last + 2 * inward].ln())
 
   // A tail never rises or levels off, though a side with a shoulder may seem about to.
   slope = min(low - middle, 0.0)
