@@ -10,6 +10,14 @@ const channels = 2048
 // width of its own has the detector's.
 data Line { energy: F64, share: F64, width: F64? = none }
 
+// How wide a detector's peaks are at zero energy, and what each keV adds to the square of that.
+pub data Resolution { at_zero: F64, slope: F64 = 0.0 }
+
+// A real detector's peaks widen from 0.11 keV for sulfur to 0.26 for tin.
+pub const silicon = Resolution { at_zero: 0.08, slope: 0.00245 }
+
+pub fn Resolution.width_at(self, energy: F64) -> F64 { (@at_zero.powi(2) + @slope * energy).sqrt() }
+
 pub type Sample =
   | calcium
   | iron
@@ -20,6 +28,9 @@ pub type Sample =
   | sulfur
   | potassium
   | cobalt
+  | copper
+  | strontium
+  | tin
 
 fn Sample.lines(self) -> List<Line> {
   match self {
@@ -36,6 +47,9 @@ fn Sample.lines(self) -> List<Line> {
     :sulfur => narrow([(2.31, 1.0)])
     :potassium => narrow([(3.31, 0.88), (3.59, 0.12)])
     :cobalt => narrow([(6.93, 0.88), (7.65, 0.12)])
+    :copper => narrow([(8.05, 0.88), (8.9, 0.12)])
+    :strontium => narrow([(14.16, 0.88), (15.84, 0.12)])
+    :tin => narrow([(25.2, 0.88), (28.5, 0.12)])
   }
 }
 
@@ -45,9 +59,15 @@ fn narrow(lines: [(F64, F64)]) -> List<Line> {
 
 // Returns the mean count in each channel. `width` is the detector's.
 pub fn Sample.peaks(self, counts: F64, width: F64 = 0.156) -> List<F64> {
-  lines = @lines()
+  Resolution { at_zero: width }.peaks(self, counts)
+}
+
+pub fn Resolution.peaks(self, sample: Sample, counts: F64) -> List<F64> {
+  lines = sample.lines()
   spread(counts, energy => {
-    math.sum_of(lines, line => line.share * bell(energy - line.energy, line.width else width))
+    math.sum_of(lines, line => {
+      line.share * bell(energy - line.energy, line.width else @width_at(line.energy))
+    })
   })
 }
 
@@ -59,9 +79,13 @@ fn bell(distance: F64, width: F64) -> F64 { 0.5.pow((2.0 * distance / width).pow
 
 // These have no noise and no background, and each has its sample's name.
 pub fn clean_references(samples: [Sample], width: F64 = 0.156) -> References {
+  Resolution { at_zero: width }.references(samples)
+}
+
+pub fn Resolution.references(self, samples: [Sample]) -> References {
   var references = References()
   for sample in samples {
-    references.add(Reference { name: sample.name, spectrum: noiseless(sample.peaks(1e8, width)) })
+    references.add(Reference { name: sample.name, spectrum: noiseless(@peaks(sample, 1e8)) })
   }
 
   references
