@@ -3,9 +3,10 @@ import ./detector { noiseless }
 import ./labs { draw_scale }
 import ./references { Reference }
 import ./report { Report }
-import ./tube { Sample, add, clean_references, hump, lone_peak }
+import ./tube { Resolution, Sample, add, clean_references, hump, lone_peak, silicon }
 
 const plaster: List<Sample> = [:sulfur, :potassium, :calcium, :iron]
+const pigments: List<Sample> = [:copper, :lead, :strontium, :tin]
 
 fn remove(values: List<F64>) -> List<F64> {
   Background(List.filled(values.size, 17.0), :stiff)
@@ -106,9 +107,10 @@ test "a faint peak with no reference makes a spot poor, even on the tube's edge"
 }
 
 test "references for the tube's scatter give good spots and true strengths" {
-  samples: List<Sample> = each([:iron], [:iron, :calcium])
-  var references = clean_references(samples)
-  var spot = add(Sample.iron.peaks(2000.0), hump(1e4)), rng = random.new(6)
+  resolution = each(Resolution { at_zero: 0.156 }, silicon)
+  samples: List<Sample> = each([:iron], [:iron, :calcium], plaster + pigments)
+  var references = resolution.references(samples)
+  var spot = add(resolution.peaks(:iron, 2000.0), hump(1e4)), rng = random.new(6)
   for (name, counts, energy, width) in [("C1", 3000.0, 19.0, 1.0), ("C2", 600.0, 21.3, 1.1)] {
     references.add(Reference { name, spectrum: noiseless(lone_peak(1e8, energy, width)) })
     spot = add(spot, lone_peak(counts, energy, width))
@@ -159,4 +161,23 @@ test "narrow references don't get wide ones refused, even if only lesser peaks t
     references.add(narrow)
     expect (Report.of_noisy(edit rng, references, spot, 20).mean("lead") - 1e5).abs() < 2000.0
   }
+}
+
+test "where peaks widen, sulfur, potassium and calcium don't hide faint pigment" {
+  set_time_limit(120s)
+  (sample, counts, fewest) =
+    each((Sample.copper, 150.0, 400), (:lead, 200.0, 400), (:tin, 120.0, 375))
+  var rng = random.new(8)
+  spot = add(silicon.peaks(sample, counts), hump(3e4))
+  report = Report.of_noisy(edit rng, silicon.references(plaster + pigments), spot, 500)
+  expect report.numbers(sample.name).size >= fewest
+}
+
+test "where peaks widen, bare wall is good and doesn't read as pigment" {
+  set_time_limit(120s)
+  var rng = random.new(9)
+  report =
+    Report.of_noisy(edit rng, silicon.references(plaster + pigments), hump(each(3e4, 3e5)), 200)
+  for sample in plaster + pigments { expect report.numbers(sample.name).size <= 6 }
+  expect report.good_spots() >= 190
 }
