@@ -1,7 +1,8 @@
 import random
 import ./detector { noiseless }
-import ./labs { draw_scale }
-import ./references { Reference }
+import ./fit { Fitter }
+import ./labs { draw_reference, draw_resolution, draw_scale }
+import ./references { Reference, References }
 import ./report { Report }
 import ./tube { Resolution, Sample, add, clean_references, hump, lone_peak, silicon }
 
@@ -180,4 +181,29 @@ test "where peaks widen, bare wall is good and doesn't read as pigment" {
     Report.of_noisy(edit rng, silicon.references(plaster + pigments), hump(each(3e4, 3e5)), 200)
   for sample in plaster + pigments { expect report.numbers(sample.name).size <= 6 }
   expect report.good_spots() >= 190
+}
+
+// The first reference's standard error on bare wall, which sets how much of it can be detected.
+fn first_error(references: References) -> F64 {
+  Fitter(references).fit(noiseless(hump(1e5))).estimates[0].error
+}
+
+test "on any drawn detector, references far from an element hardly raise its noise limit" {
+  set_time_limit(120s)
+  var rng = random.new(each(0..100)), references = References()
+  resolution = draw_resolution(edit rng)
+  references.add(draw_reference(edit rng, resolution, pigments[rng.below(4)]))
+  alone = first_error(references)
+
+  var others = plaster[..3].map(sample => draw_reference(edit rng, resolution, sample))
+  for energy in [20.0, 35.0] {
+    peak = lone_peak(1e8, energy, width: draw_scale(edit rng, resolution.width_at(energy), 2.0))
+    others.push(Reference { name: "at{energy}", spectrum: noiseless(peak) })
+  }
+
+  rng.shuffle(edit others)
+  for other in others {
+    references.add(other)
+    expect first_error(references) < 1.3 * alone
+  }
 }
