@@ -4,6 +4,8 @@ import ./detector { Element, means, noiseless, noisy, references_for }
 import ./fit { Fit, Fitter }
 import ./labs { draw_lab, draw_scale }
 import ./references { Reference, References }
+import ./report { Report }
+import ./tube { Sample, add, hump, lone_peak, silicon }
 
 fn judge_fit(fitter: Fitter, spectrum: Spectrum) -> Quality {
   fit = fitter.fit(spectrum)
@@ -200,4 +202,27 @@ test "few drawn edges leave wrong strengths in a good spot" {
 
   expect wrong >= 500
   expect unmarked <= wrong / 100
+}
+
+// Scans plaster with peaks that have no reference, on a detector whose peaks widen.
+fn poor_spots(edit rng: random.Rng, samples: [Sample], stranger: [F64], spots: Size) -> Int {
+  spot = add(stranger, add(silicon.peaks(:calcium, 2e4), hump(3e4)))
+  spots - Report.of_noisy(edit rng, silicon.references(samples), spot, spots).good_spots()
+}
+
+test "where peaks widen, faint copper or tin with no reference makes its spot poor" {
+  samples: List<Sample> =
+    each([:calcium, :iron, :lead], [:sulfur, :potassium, :calcium, :iron, :lead])
+  var rng = random.new(6)
+  expect poor_spots(edit rng, samples, silicon.peaks(each(Sample.copper, :tin), 400.0), 200) >= 170
+}
+
+test "where peaks widen, a faint one above all the references makes its spot poor" {
+  var rng = random.new(7), poor = 0
+  for energy in 15..=24 {
+    peak = lone_peak(300.0, F64(energy), silicon.width_at(F64(energy)))
+    poor += poor_spots(edit rng, [:calcium, :iron, :lead], peak, 20)
+  }
+
+  expect poor >= 150
 }
