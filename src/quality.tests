@@ -2,7 +2,7 @@ import math
 import random
 import ./detector { Element, means, noiseless, noisy, references_for }
 import ./fit { Fit, Fitter }
-import ./labs { draw_lab, draw_scale }
+import ./labs { draw_lab, draw_reference, draw_resolution, draw_scale }
 import ./references { Reference, References }
 import ./report { Report }
 import ./tube { Sample, add, hump, lone_peak, silicon }
@@ -225,4 +225,35 @@ test "where peaks widen, a faint one above all the references makes its spot poo
   }
 
   expect poor >= 150
+}
+
+// Returns how many counts a peak needs to stand a number of standard deviations above the noise
+// within 0.6 widths of its center, which includes its own.
+fn counts_to_stand(deviations: F64, wall: [F64], energy: F64, width: F64) -> F64 {
+  per_kev = F64(wall.size) / 40.0
+  under = wall[(energy * per_kev).to_int_clamped(0, wall.size - 1)] * 1.2 * width * per_kev
+  deviations * (deviations + (deviations.powi(2) + 4.0 * under).sqrt()) / 2.0 / 0.84
+}
+
+test "on any drawn detector, a clear peak that no reference explains makes its spot poor" {
+  set_time_limit(120s)
+  var rng = random.new(each(0..100)), references = References()
+  resolution = draw_resolution(edit rng)
+  var samples: List<Sample> = [:sulfur, :potassium, :calcium, :iron, :copper, :lead, :tin]
+  rng.shuffle(edit samples)
+  samples.truncate(rng.between(1, samples.size))
+  if rng.chance(0.3) { samples.push(:wide_scatter) }
+  for sample in samples { references.add(draw_reference(edit rng, resolution, sample)) }
+
+  (fitter, wall) = (Fitter(references), hump(draw_scale(edit rng, 1e4, 1e5)))
+  shapes = samples.map(sample => resolution.peaks(sample, 1.0))
+  for _ in 0..30 {
+    energy = draw_scale(edit rng, 4.5, 38.0)
+    width = resolution.width_at(energy)
+    peak = lone_peak(counts_to_stand(11.0, wall, energy, width), energy, width)
+    is_apart = shapes.all(shape => math.dot(shape, peak) < 1e-5 * math.sum(peak))
+    if is_apart {
+      expect judge_fit(fitter, noiseless(add(peak, wall))) == :poor
+    }
+  }
 }
