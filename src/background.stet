@@ -5,9 +5,13 @@ import ./cholesky { Cholesky }
 import ./vectors { multiply, subtract }
 
 // Pieces that span fewer peak widths than this begin to follow the peaks.
-const most_widths = 3.0
+const usual_widths = 3.0
 
-// Under a wider peak than the narrowest, they grow no longer than it needs to stand out from them.
+// Even those take something off a faint peak. So where peaks narrow toward low energies, the pieces
+// keep the length that they have in the middle of the spectrum, up to this many widths.
+const most_widths = 4.0
+
+// Under a wider peak than the detector's, they grow no longer than it needs to stand out from them.
 const most_own_widths = 1.5
 
 // A filter gives the tube's background an edge, which is steeper the lower it lies. To follow
@@ -27,17 +31,19 @@ fn Hump.end(self) -> Int { @start + @heights.size }
 
 pub type Background { channels: Size, humps: List<Hump> }
 
-// peak_widths has a width for each channel, of the peaks that the background mustn't follow there.
-pub fn Background.new(peak_widths: [F64], flex: Flex) -> Background {
+// Both lists have a width for each channel: that of the detector's own peaks, and that of the
+// references' peaks there. The background mustn't follow either.
+pub fn Background.new(detector_widths: [F64], peak_widths: [F64], flex: Flex) -> Background {
+  require detector_widths.size == peak_widths.size
+
   channels = peak_widths.size
-  narrowest = peak_widths.min() else panic("a spectrum has channels")
 
   // The outer humps need three more knots at each end. Any would give the same curves.
   end = F64(channels)
   var knots: List<F64> = [end + 3.0, end + 2.0, end + 1.0, end], knot = end
   while knot > 0.0 {
     // Each stretch takes the knots of its own width, so a wide peak moves no distant ones.
-    own = knots_for(channels, peak_widths[knot.to_int_clamped(0, channels - 1)], narrowest, flex)
+    own = knots_for(detector_widths, peak_widths[knot.to_int_clamped(0, channels - 1)], flex)
     nearest = own.find_min_by(other => (other - knot).abs()) else panic("the ends are knots")
     knot = own[min(nearest + 1, own.size - 1)]
     knots.push(knot)
@@ -50,12 +56,16 @@ pub fn Background.new(peak_widths: [F64], flex: Flex) -> Background {
 }
 
 // Returns where the pieces meet for peaks of one width, from the spectrum's end down to 0.
-fn knots_for(channels: Size, peak_width: F64, narrowest: F64, flex: Flex) -> List<F64> {
+fn knots_for(detector_widths: [F64], peak_width: F64, flex: Flex) -> List<F64> {
+  channels = detector_widths.size
   shortest = max(min_piece_channels, F64(channels) / max_pieces)
-  longest = max(most_widths * narrowest, most_own_widths * peak_width)
+  midway = usual_widths * detector_widths[channels / 2]
   var knot = F64(channels)
   var knots: List<F64> = [knot]
   while knot > 0.0 {
+    width = detector_widths[knot.to_int_clamped(0, channels - 1)]
+    usual = midway.clamp(usual_widths * width, most_widths * width)
+    longest = max(usual, most_own_widths * peak_width)
     wanted = max(min(flex.share * knot, longest), flex.fewest_widths * peak_width)
 
     // Dividing what's left evenly leaves no sliver. The small term allows for rounding.

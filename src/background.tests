@@ -10,9 +10,8 @@ const plaster: List<Sample> = [:sulfur, :potassium, :calcium, :iron]
 const pigments: List<Sample> = [:copper, :lead, :strontium, :tin]
 
 fn remove(values: List<F64>) -> List<F64> {
-  Background(List.filled(values.size, 17.0), :stiff)
-    .remover(List.filled(values.size, 1.0))
-    .remove(values)
+  widths = List.filled(values.size, 17.0)
+  Background(widths, widths, :stiff).remover(List.filled(values.size, 1.0)).remove(values)
 }
 
 fn curve(channels: Size, f: fn(F64) -> F64) -> List<F64> {
@@ -23,9 +22,9 @@ test "a cubic is removed, whatever the channels and their scales" {
   channels = each(16, 17, 31, 32, 500, 513, 8192)
   scales = List.filled_by(channels, channel => F64(1 + channel % 7))
   cubic = curve(channels, x => 900.0 - 700.0 * x + 300.0 * x.powi(3))
-  left = Background(List.filled(channels, F64(each(1, 5, channels))), each(Flex.all))
-    .remover(scales)
-    .remove(multiply(cubic, scales))
+  (width, growth) = (F64(each(1, 5, channels)), each(0.0, 3.0))
+  widths = curve(channels, x => width * (1.0 + growth * x))
+  left = Background(widths, widths, each(Flex.all)).remover(scales).remove(multiply(cubic, scales))
   expect left.all(value => value.abs() < 1e-3)
 }
 

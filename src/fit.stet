@@ -1,14 +1,16 @@
 // Fits a spectrum as a blend of the references, standing on a smooth background.
 import math
 import ./background { Background }
+import ./bell
 import ./cholesky { Cholesky, Matrix }
 import ./nonnegative
 import ./references { References }
 import ./refusal { Refusal }
-import ./signature
+import ./signature { isolate }
 import ./spectrum { Spectrum, peak_width }
 import ./stretch { Cut, stretch }
 import ./vectors { multiply, subtract }
+import ./widening
 import ./widths
 
 // How often a fit is redone with the noise that the last one predicts.
@@ -64,13 +66,13 @@ pub fn Fitter.new(references: References) -> Fitter {
   claim if succeeds {
     identical(
       result,
-      fitter_for(references.all.map(reference => shape_of(reference.spectrum)), result.channels),
+      fitter_for(references.all.map(reference => isolate(reference.spectrum)), result.channels),
     )
   }
 
   first = references.all.first() else fail Refusal.no_references
-  shapes = references.all.map(reference => shape_of(reference.spectrum))
-  fitter = fitter_for(shapes, first.spectrum.size)
+  signatures = references.all.map(reference => isolate(reference.spectrum))
+  fitter = fitter_for(signatures, first.spectrum.size)
   var indistinct = List<Text>()
   for i, share in fitter.distinct_shares() {
     if share < min_distinct_share { indistinct.push(references.all[i].name) }
@@ -80,18 +82,20 @@ pub fn Fitter.new(references: References) -> Fitter {
   fitter
 }
 
-fn fitter_for(take shapes: List<List<F64>>, channels: Size) -> Fitter {
-  supple = Background(widths.by_channel(shapes, channels), :supple)
+fn fitter_for(signatures: List<List<F64>>, channels: Size) -> Fitter {
+  shapes = signatures.map(peaks => shape_of(peaks))
+  bells = signatures.flat_map(peaks => bell.find(peaks))
+  detector_widths = widening.by_channel(bells, widths.narrowest(shapes), channels)
+  supple = Background(detector_widths, widths.by_channel(shapes, channels), :supple)
 
-  // This one ignores wide peaks, so that another reference never makes it stiffer.
-  stiff = Background(List.filled(channels, widths.narrowest(shapes)), :stiff)
+  // This one ignores peaks that are wider than the detector's, so scatter doesn't stiffen it.
+  stiff = Background(detector_widths, detector_widths, :stiff)
   narrowest_peak = shapes.map(shape => peak_width(shape)).min() else panic("a scan has references")
   Fitter { channels, shapes, narrowest_peak, supple, stiff }
 }
 
 // A reference with no peaks gets a flat shape, which can't be told from the background.
-fn shape_of(reference: Spectrum) -> List<F64> {
-  peaks = signature.isolate(reference)
+fn shape_of(peaks: [F64]) -> List<F64> {
   total = math.sum(peaks)
   peaks.map(count => if total > 0.0 { count / total } else { 1.0 / F64(peaks.size) })
 }

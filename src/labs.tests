@@ -82,14 +82,25 @@ pub fn Lab.means(self, blend: [F64], take background: List<F64>) -> List<F64> {
 
 // Half of these detectors have peaks of one width, and the others' widen with energy.
 pub fn draw_resolution(edit rng: Rng) -> Resolution {
-  if rng.chance(0.5) { return Resolution { at_zero: draw_scale(edit rng, 0.11, 0.35) } }
-  Resolution { at_zero: draw_scale(edit rng, 0.05, 0.14), slope: draw_scale(edit rng, 0.001, 0.003) }
+  if rng.chance(0.5) {
+    return Resolution { at_zero: draw_scale(edit rng, 0.11, 0.35) }
+  }
+
+  Resolution {
+    at_zero: draw_scale(edit rng, 0.05, 0.14),
+    slope: draw_scale(edit rng, 0.001, 0.003),
+  }
 }
 
 // Half of these are clean, and the others were measured on a tube's background.
 pub fn draw_reference(edit rng: Rng, resolution: Resolution, sample: Sample) -> Reference {
   counts = draw_scale(edit rng, 2e5, 1e8)
   peaks = resolution.peaks(sample, counts)
-  spectrum = if rng.chance(0.5) { noiseless(peaks) } else { noisy(edit rng, add(peaks, hump(counts))) }
+  spectrum = if rng.chance(0.5) {
+    noiseless(peaks)
+  } else {
+    noisy(edit rng, add(peaks, hump(counts)))
+  }
+
   Reference { name: sample.name, spectrum }
 }

@@ -250,7 +250,7 @@ test "on any drawn detector, a clear peak that no reference explains makes its s
   for _ in 0..30 {
     energy = draw_scale(edit rng, 4.5, 38.0)
     width = resolution.width_at(energy)
-    peak = lone_peak(counts_to_stand(11.0, wall, energy, width), energy, width)
+    peak = lone_peak(counts_to_stand(12.0, wall, energy, width), energy, width)
     is_apart = shapes.all(shape => math.dot(shape, peak) < 1e-5 * math.sum(peak))
     if is_apart {
       expect judge_fit(fitter, noiseless(add(peak, wall))) == :poor

@@ -1,5 +1,5 @@
-// Measures the references' peaks, which set how long the background's pieces are. A width is in
-// channels, at half of a peak's height.
+// Measures the references' peaks, whatever their shape, so that the background won't follow them. A
+// width is in whole channels, at half of a peak's height.
 import ./spectrum { Crest }
 
 // A reference's peaks cover the channels that reach this share of its highest.
