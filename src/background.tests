@@ -206,3 +206,16 @@ test "on any drawn detector, references far from an element hardly raise its noi
     expect first_error(references) < 1.3 * alone
   }
 }
+
+// It's still raised, since the pieces beside it stay short enough to follow the tube's hump.
+test "wherever scatter lies, narrow references don't treble its noise limit" {
+  set_time_limit(120s)
+  scatter = lone_peak(1e8, 18.0 + 0.1 * F64(each(0..20)), width: each(0.6, 1.0))
+  var references = References()
+  references.add(Reference { name: "scatter", spectrum: noiseless(scatter) })
+  alone = first_error(references)
+
+  resolution = each(silicon, Resolution { at_zero: 0.156 })
+  for narrow in resolution.references(plaster).all { references.add(narrow) }
+  expect first_error(references) < 2.75 * alone
+}
