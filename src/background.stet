@@ -11,9 +11,6 @@ const usual_widths = 3.0
 // keep the length that they have in the middle of the spectrum, up to this many widths.
 const most_widths = 4.0
 
-// Under a wider peak than the detector's, they grow no longer than it needs to stand out from them.
-const most_own_widths = 1.5
-
 // A filter gives the tube's background an edge, which is steeper the lower it lies. To follow
 // that, a piece spans only a share of the channels below it, down to the fewest peak widths.
 pub table Flex | share: F64 | fewest_widths: F64 {
@@ -55,7 +52,7 @@ pub fn Background.new(detector_widths: [F64], peak_widths: [F64], flex: Flex) ->
   Background { channels, humps }
 }
 
-// Returns where the pieces meet for peaks of one width, from the spectrum's end down to 0.
+// Returns where the pieces meet under peaks of one width, from the spectrum's end down to 0.
 fn knots_for(detector_widths: [F64], peak_width: F64, flex: Flex) -> List<F64> {
   channels = detector_widths.size
   shortest = max(min_piece_channels, F64(channels) / max_pieces)
@@ -65,7 +62,10 @@ fn knots_for(detector_widths: [F64], peak_width: F64, flex: Flex) -> List<F64> {
   while knot > 0.0 {
     width = detector_widths[knot.to_int_clamped(0, channels - 1)]
     usual = midway.clamp(usual_widths * width, most_widths * width)
-    longest = max(usual, most_own_widths * peak_width)
+
+    // Scatter needs longer pieces to stand out. A peak that's only a little too wide gets none,
+    // since an edge that they can't follow may pass for pigment.
+    longest = max(usual, usual_widths * (peak_width - width))
     wanted = max(min(flex.share * knot, longest), flex.fewest_widths * peak_width)
 
     // Dividing what's left evenly leaves no sliver. The small term allows for rounding.
