@@ -1,9 +1,9 @@
 # Notes
 
 ## Open questions about the spec
-- **Does rule 13 have to hold past README.md's limits for the tube's edge?** Here it needn't. A new
-  narrowest reference moves the background's pieces, which can tip a spot that was only just good, or
-  a reference that was only just distinct.
+- **Does rule 14 cover references for the tube's scatter?** Here it doesn't, since they aren't elements.
+  Narrow references can still raise their noise limit, by up to nearly three times. A stiffer
+  background around them would let the end of a bright hump pass for more peaks, against rule 6.
 
 ## Rules that must always hold
 1. No element's strength is ever negative, whatever the references and their tares are.
@@ -22,8 +22,12 @@
 11. Stretching a peak neither adds counts nor loses them, and the search for a gain doesn't turn noise
     into pigment.
 12. A tare changes only its own element's lines, and no gain or mark. A tare of 0 changes nothing.
-13. Adding a true reference whose peaks lie far from the others' doesn't turn a good scan poor, or get
-    another reference refused.
+13. Within README.md's limits, adding a true reference whose peaks lie far from the others' doesn't
+    turn a good scan poor, or get another reference refused, unless that one was only just distinct.
+14. Whether a detector's peaks widen with energy or not, adding references far from an element's peaks
+    doesn't make it much harder to detect.
+15. On either kind of detector, a peak of the detector's own width that's well above the noise, and
+    that no reference explains, makes its spot poor.
 
 ## Other rules
 - The noise limit's three standard errors are of counting noise alone. They don't allow for a flawed
@@ -41,14 +45,20 @@
   mustn't leave its replies unread for that long. A line may have 90,368 bytes.
 - A reference needs a new name and at least one count. At least 1% of its peaks' shape must be
   unlike the background and the other references.
-- A spot's background is a smooth curve of pieces, which span three widths of the narrowest
-  reference's tallest peak. A hump or a peak with no reference that's much wider than that is taken
-  for background, and isn't marked poor.
-  - For strengths and gains, a piece under a wider reference's peak spans at least 1.5 of its widths.
-    At low energies the pieces are shorter, to follow the tube's edge: one spans an eighth of the
-    channels below it, down to 0.9 widths of the peak that's there.
+- The detector's width at each energy is worked out from up to three peaks of each reference. Its
+  square follows the straight line, level or rising, that they agree with best. A peak that's over
+  10% off the line, as scatter is, doesn't pull it.
+  - Unless the peaks show otherwise, the width rises to a 150th of the spectrum at the last channel.
+    One that's already wider than that stays level.
+  - It's never less than that of the narrowest reference's tallest peak.
+- A spot's background is a smooth curve of pieces, which span three of the detector's widths. Below
+  the spectrum's middle they keep the length that they have there, up to four widths. A hump or a
+  peak with no reference that's much wider than a piece is taken for background, and isn't marked poor.
+  - For strengths and gains, a piece under a wider reference's peak spans at least three times what
+    that's wider by. At low energies the pieces are shorter, to follow the tube's edge: one spans an
+    eighth of the channels below it, down to 0.9 widths of the peak that's there.
   - The mark has a fit of its own, so that those can't hide a peak with no reference. At low energies
-    its pieces span a fifth of the channels below them, down to two of the narrowest widths.
+    its pieces span a fifth of the channels below them, down to two of the detector's widths.
   - No piece is much shorter than 8 channels, or a 128th of the spectrum.
 - In a reference, a peak's tails end where they meet the channels beside it. All that's outside the
   peaks, or under a curve that joins those channels, is background.

@@ -146,9 +146,10 @@ a second, and about a second at worst.
 - Give every sharp peak a reference, including the tube's own scattered lines, and leave out
   channels that hold electronic noise. Otherwise every spot is marked poor.
 - A bright background with a sharp edge has the same effect, or can pass for an element (see below).
-- References may be as wide as the tube's scatter, and needn't match in width. A peak that has no
-  reference, and is much wider than the narrowest that has, is taken for background. It can move the
-  strength of a wide one beside it.
+- References may be as wide as the tube's scatter, though adding narrow ones can nearly treble
+  their noise limit. Scatter that has no reference makes a spot poor if it's bright: from about 3,000
+  counts, for a peak 1 keV wide on the detector below. If it's fainter, or the detector's peaks are
+  narrower, it's taken for background. It can then move the strength of a wide peak beside it.
 - Send a reference's counts as they were measured, less the scanner's and the tube's lines (see
   above). A smooth background under it is removed, by the rule in NOTES.md. With 200,000 counts in its
   peaks and up to as many under them, that moves a strength by less than 5%, and usually by less than
@@ -181,6 +182,18 @@ a second, and about a second at worst.
   background or a blend of the others. Two references that are only just distinct can both be `nd`
   in a good spot, where one of them is plainly there.
 
+### Peaks that widen with energy
+The server works out from the references whether the detector's peaks widen, and how fast. So
+references far from an element hardly change how much of it can be detected. Say that peaks widen from
+0.11 keV for sulfur to 0.26 for tin, and a spot has 30,000 counts of background. Then 150 counts of
+copper, 200 of lead or 120 of tin are detected in over nine spots of ten, and 400 in a peak with no
+reference nearly always make a spot `poor`.
+
+It takes two clear peaks to show how they widen, and merged or crowded lines, like barium's, can
+mislead. If the references can't say, as with sulfur alone, peaks are taken to reach a 150th of the
+spectrum, or 0.27 keV of 40. Where they really get twice as wide, one with no reference needs up to
+1,000 counts. So send references for a light element and a heavy one, such as calcium and lead.
+
 ### The tube's edge
 A filter cuts off the tube's background at low energies, and the wider the peaks are, the more that
 edge looks like one. The rule is that nothing much narrower than a peak is background. So
@@ -197,11 +210,16 @@ These are the worst cases on 2,048 channels over 40 keV, for a tube at 20 kV or 
 is highest at 4 keV or above. Divide them by 10 for one as low as 10 kV, or highest at 3 keV, and by
 100 if it's highest at 1.5 keV. Past the limits, spots turn `poor`, or sulfur, potassium or calcium can
 show in most of the `good` ones. Another reference can then tip a spot either way. So use shorter
-spots, or leave out the channels at the edge.
+spots, or leave out the channels at the edge. If peaks widen with energy, go by their width at 20 keV.
+
+The background also has a corner where it ends, at the tube's voltage:
+- Halve the limits for a tube under 25 kV whose background is highest above 8 keV.
+- They don't hold for a reference with a peak within about 3 keV of that end, which can then show in
+  `good` spots of bare wall. So leave out tin at 25 kV, and lead at 12.
 
 Allowing for the edge raises the noise limit there. On 100,000 counts of background, it takes about
 300 of sulfur to be detected with peaks 0.25 keV wide. With peaks 0.8 keV wide, calcium beside
-potassium can take several thousand. A peak there that has no reference needs up to about 500
+potassium can take several thousand. A peak there that has no reference needs up to about 700
 counts, on 30,000 of background, to make its spot `poor`, if peaks are up to 0.35 keV wide.
 
 ## What's checked
@@ -252,6 +270,9 @@ finite.
 - That a tube's edge doesn't pass for pigment within the table's limits, for drawn tubes and peak
   widths, and that a faint peak with no reference is still marked there.
 - That adding references far from the others spoils no scan, for drawn peaks 0.1 to 2 keV wide.
+- Working out how a detector's peaks widen. On drawn detectors of 2,048 channels, whose peaks widen or
+  don't, far references raise an element's noise limit by less than 30%. A peak of 12 standard
+  deviations, above 4.5 keV and clear of the references' peaks, makes its spot poor.
 - Removing a reference's background, and leaving a clean reference as it is. Strengths are compared
   with the truth for narrow, crowded and wide peaks on drawn backgrounds, on 128 to 8,192 channels.
   Tubes of 10 to 25 kV are drawn on 2,048 channels alone. The test allows 1 in 100 references that
