@@ -16,6 +16,8 @@ fn two_peaks(background: Int) -> Text {
   peaks.map(count => "{count + background}").join(" ")
 }
 
+fn one_channel(count: Int) -> Text { "0 0 0 0 {count}{" 0".repeat(11)}" }
+
 fn with_server(scenario: fn()) {
   scenarios.run(main, settings: ["--listen", "127.0.0.1:8090"], scenario)
 }
@@ -119,6 +121,18 @@ test "a line may have 90,368 bytes" with scenarios {
   })
 }
 
+test "a line may end in CR LF" with scenarios {
+  with_server(() => {
+    lines = [
+      "reference Pb {two_peaks(background: 0)}",
+      "scan 2 1 right",
+      "spot 0 1 {two_peaks(background: 20)}",
+      "end\r\n",
+    ]
+    expect send("a", lines.join("\r\n")) == "ok\nok\nrow 0 Pb - 800.0\nfit 0 - good\ndone\n"
+  })
+}
+
 test "a row is sent as soon as the probe has passed it" with scenarios {
   with_server(() => {
     expect send("a", "{lead}scan 2 3 right\n{spot(0, 1)}") == "ok\nok\n"
@@ -129,6 +143,53 @@ test "a row is sent as soon as the probe has passed it" with scenarios {
 
     // The references last for the next scan.
     expect send("a", "scan 1 1 left\n{spot(0, 1)}end\n") == "ok\nrow 0 Pb 400.0\nfit 0 good\ndone\n"
+  })
+}
+
+test "a grid's last spot doesn't end its scan" with scenarios {
+  with_server(() => {
+    opening = "reference Pb {two_peaks(background: 0)}\nscan 1 1 left\n"
+    expect_last_words(
+      "a",
+      "{opening}spot 0 1 {two_peaks(background: 20)}\nscan 1 1 left\n",
+      "ok\nok\nrow 0 Pb 800.0\nfit 0 good\nerror 4 scan_open: end this scan first\n",
+    )
+  })
+}
+
+test "nine counts are undetected, and ten are detected however long they took" with scenarios {
+  with_server(() => {
+    lines = [
+      "reference Fe {one_channel(1)}",
+      "scan 4 1 left",
+      "spot 0 1 {one_channel(0)}",
+      "spot 1 1 {one_channel(9)}",
+      "spot 2 1 {one_channel(10)}",
+      "spot 3 3600 {one_channel(10)}",
+      "end\n",
+    ]
+    expect send("a", lines.join("\n"))
+      == "ok\nok\nrow 0 Fe nd nd 10.00 0.002778\nfit 0 good good good good\ndone\n"
+  })
+}
+
+test "an empty reference, a long name or a 65th reference closes the connection" with scenarios {
+  with_server(() => {
+    expect_last_words(
+      "empty",
+      "reference Fe {one_channel(0)}\n",
+      "error 1 empty_reference: every count is zero\n",
+    )
+    expect_last_words(
+      "long",
+      "reference {"x".repeat(65)} {one_channel(1)}\n",
+      "error 1 bad_name: a name is one short word of printable UTF-8\n",
+    )
+    expect_last_words(
+      "many",
+      List.filled_by(65, i => "reference E{i} {one_channel(1)}\n").join(""),
+      "{"ok\n".repeat(64)}error 65 too_many_references: the limit is 64\n",
+    )
   })
 }
 
@@ -233,6 +294,20 @@ test "no gain is kept from a poor spot, a refused one or an earlier scan" with s
       == "ok\nrow 0 Pb nd\ngain 0 1.0000\nfit 0 good\ndone\n"
     expect send("a", "drift 0\nscan 1 1 left\nspot 0 1 {two_peaks(background: 20)}\nend\n")
       == "ok\nok\nrow 0 Pb 800.0\nfit 0 good\ndone\n"
+  })
+}
+
+test "a cut alone brings no line of gains, and a reference may be named fit" with scenarios {
+  with_server(() => {
+    lines = [
+      "reference fit {two_peaks(background: 0)}",
+      "tare fit 300",
+      "drift 0 50",
+      "scan 1 1 left",
+      "spot 0 1 {two_peaks(background: 20)}",
+      "end\n",
+    ]
+    expect send("a", lines.join("\n")) == "ok\nok\nok\nok\nrow 0 fit 500.0\nfit 0 good\ndone\n"
   })
 }
 
@@ -356,6 +431,24 @@ test "a bad spot is reported and stays blank, and the scan goes on" with scenari
       "error 7 bad_dwell: expected 0.000001 to 3600 seconds",
       "row 0 Pb - 400.0 - 1200",
       "fit 0 - good - good",
+      "done",
+    ]
+  })
+}
+
+test "a malformed spot is told what's wrong with it, and may be sent again" with scenarios {
+  with_server(() => {
+    counts = two_peaks(background: 20)
+    opening = "reference Pb {two_peaks(background: 0)}\nscan 1 1 left\n"
+    spots = "spot x 1 {counts}\nspot 0 1 5\nspot 0 1 {counts} 20\nspot 0 2 {counts}\n"
+    expect send("a", "{opening}{spots}end\n").lines() == [
+      "ok",
+      "ok",
+      "error 3 bad_spot: expected a spot number, a time and the counts",
+      "error 4 bad_spectrum: expected 16 to 8192 whole 32-bit counts",
+      "error 5 wrong_channels: the references have 16 channels",
+      "row 0 Pb 400.0",
+      "fit 0 good",
       "done",
     ]
   })

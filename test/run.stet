@@ -17,6 +17,7 @@ fn main() {
   scan_the_largest_grid(port)
   follow_the_widest_drift(port)
   tare_every_reference(port)
+  leave_the_last_line_unfinished(port)
 
   // On Windows, :term is a kill.
   stopped = exec.stop(server, :term, 10s)
@@ -91,6 +92,24 @@ fn scan_the_largest_grid(port: net.Port) {
   var expected = "ok\nok\nrow 0 Pb{leftward}\nfit 0{good}\nrow 1 Pb{rightward}\nfit 1{good}\n"
   for row in 2..10_000 { expected.add("row {row} Pb{blanks}\nfit {row}{blanks}\n") }
   check(port, "{request}end\n", "{expected}done\n")
+}
+
+// The `end` has no line ending, so it's dropped, and the row is lost. This needs a real socket,
+// which can close just its sending side.
+fn leave_the_last_line_unfinished(port: net.Port) {
+  lines = [
+    "reference Pb 0 0 1 2 1 0 0 0 0 1 2 1 0 0 0 0",
+    "scan 2 1 right",
+    "spot 0 1 20 20 120 220 120 20 20 20 20 120 220 120 20 20 20 20",
+    "end",
+  ]
+  client = net.connect("127.0.0.1", port)
+  client.add(lines.join("\r\n").bytes)
+  Net.shutdown(client)
+
+  var reply = List<u8>()
+  while client.next() is some(part) { reply.extend(part) }
+  if reply != "ok\nok\n".bytes { panic("an unfinished line changed the replies") }
 }
 
 // Reads while it sends, as a client has to.
