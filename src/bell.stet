@@ -1,7 +1,7 @@
 // Measures a reference's peaks to a small part of a channel, by fitting a bell curve to each.
 import math
 import ./cholesky { Cholesky }
-import ./spectrum { Crest }
+import ./runs { Crest, runs_where }
 import ./vectors { multiply, subtract }
 
 // Peaks are parted by the channels below this share of the reference's highest.
@@ -28,12 +28,8 @@ pub data Bell { center: F64, width: F64, doubt: F64 }
 // peaks that run together, only the tallest is measured.
 pub fn find(counts: [F64]) -> List<Bell> {
   foot = min_height * (counts.max() else panic("a spectrum has channels"))
-  var bells = List<Bell>(), start = 0
-  for run in counts.chunks_by(count => count > foot) {
-    if run[0] > foot and measure(run, start) is some(bell) { bells.push(bell) }
-    start += run.size
-  }
-
+  var bells = runs_where(counts.size, i => counts[i] > foot)
+    .filter_map(run => measure(counts[run.start..run.end], run.start))
   bells.sort_by(bell => bell.doubt)
   bells.truncate(max_bells)
   bells

@@ -1,7 +1,7 @@
 // Guesses where a spot's gain might be, by sliding each reference over it alone. That's far cheaper
 // than a trial, so it can look everywhere within the limit.
 import ./fit { Fitter }
-import ./spectrum { peak_width }
+import ./runs { Crest }
 import ./stretch { moved }
 import ./trial { Subject }
 import ./vectors { multiply }
@@ -18,7 +18,7 @@ const min_height = 0.02
 const max_channels_used = 512
 
 // `matched` is about how far the reference lowers chi-square. It does nearly as well at any gain
-// within `slack` of this one.
+// within `slack` of this one, which is a quarter of the range where it does at least half as well.
 pub data Guess { gain: F64, slack: F64, matched: F64 }
 
 // Returns the gain that suits each of the brightest elements, starting with the best match.
@@ -39,7 +39,7 @@ fn best_guess(matches: [F64], gains: [F64], spacing: F64) -> Guess {
   claim any gain in gains { identical(result.gain, gain) }
 
   best = matches.find_max_by(matched => matched) else panic("1 is always among the gains")
-  slack = spacing * F64(peak_width(matches)) / 4.0
+  slack = spacing * F64(Crest(matches, share: 0.5).width) / 4.0
   Guess { gain: gains[best], slack, matched: matches[best] }
 }
 

@@ -5,7 +5,8 @@
 // curve would climb into wide or crowded ones, so each peak is measured against its own flanks.
 import math
 import ./peak { Peak, max_width, shortest_hump }
-import ./spectrum { Crest, Spectrum }
+import ./runs { Crest }
+import ./spectrum { Spectrum }
 import ./tails
 
 // A peak can be hidden by others in its flanks, until a pass has taken those away.

@@ -1,6 +1,7 @@
 // Redraws the tails of a reference's peaks, where they sink into the noise of its background. A
 // bright spot on a faint background measures those channels far better than the reference did, so
 // it wouldn't match a tail that was cut off, or one that kept the noise.
+import ./runs { Run, runs_where }
 import ./spectrum { peak_width }
 
 // A channel is clear if it stands this many standard deviations above the background.
@@ -18,15 +19,13 @@ pub fn redraw(peaks: [F64], deviations: [F64]) -> List<F64> {
 
   width = peak_width(peaks)
   is_clear = List.filled_by(peaks.size, i => peaks[i] > clear_deviations * deviations[i])
-  var tails: List<F64?> = List.filled(peaks.size, none), start = 0
-  for run in is_clear.chunks_by(clear => clear) {
+  var tails: List<F64?> = List.filled(peaks.size, none)
+  for Run { start, end } in runs_where(is_clear.size, i => is_clear[i]) {
     // A shorter run shows too little of a peak's sides to go on from.
-    if run[0] and run.size >= max((3 * width).ceil_div(2), 3) {
+    if end - start >= max((3 * width).ceil_div(2), 3) {
       add_tail(edit tails, peaks, width, last: start, outward: -1)
-      add_tail(edit tails, peaks, width, last: start + run.size - 1, outward: 1)
+      add_tail(edit tails, peaks, width, last: end - 1, outward: 1)
     }
-
-    start += run.size
   }
 
   List.filled_by(peaks.size, i => {

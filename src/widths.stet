@@ -1,6 +1,6 @@
 // Measures the references' peaks, whatever their shape, so that the background won't follow them. A
 // width is in whole channels, at half of a peak's height.
-import ./spectrum { Crest }
+import ./runs { Crest, Run, runs_where }
 
 // A reference's peaks cover the channels that reach this share of its highest.
 const min_height = 0.01
@@ -15,14 +15,9 @@ pub fn by_channel(shapes: [List<F64>], channels: Size) -> List<F64> {
   var widths = List.filled(channels, narrowest(shapes))
   for shape in shapes {
     foot = min_height * (shape.max() else panic("a spectrum has channels"))
-    var start = 0
-    for run in shape.chunks_by(height => height >= foot) {
-      if run[0] >= foot {
-        own = measure(run)
-        for edit width in widths[start..start + run.size] { width = max(width, own) }
-      }
-
-      start += run.size
+    for Run { start, end } in runs_where(channels, i => shape[i] >= foot) {
+      own = measure(shape[start..end])
+      for edit width in widths[start..end] { width = max(width, own) }
     }
   }
 
