@@ -1,4 +1,5 @@
 // Measures a reference's peaks to a small part of a channel, by fitting a bell curve to each.
+// widths.stet says what this measure and the others are for.
 import math
 import ./cholesky { Cholesky }
 import ./runs { Crest, runs_where }
@@ -29,7 +30,7 @@ pub data Bell { center: F64, width: F64, doubt: F64 }
 pub fn find(counts: [F64]) -> List<Bell> {
   foot = min_height * (counts.max() else panic("a spectrum has channels"))
   var bells = runs_where(counts.size, i => counts[i] > foot)
-    .filter_map(run => measure(counts[run.start..run.end], run.start))
+    .filter_map(run => Bell.fit(counts[run.start..run.end], run.start))
   bells.sort_by(bell => bell.doubt)
   bells.truncate(max_bells)
   bells
@@ -37,7 +38,7 @@ pub fn find(counts: [F64]) -> List<Bell> {
 
 // Fits a cubic to the logarithms of the counts, in a run that starts at channel `first`. A bell
 // curve's would be a parabola. Returns none if the peak is too narrow, or doesn't clearly bend.
-fn measure(run: [F64], first: Int) -> Bell? {
+fn Bell.fit(run: [F64], first: Int) -> Bell? {
   Crest { start, width, .. } = Crest(run, crest_share)
   if width < 3 { return none }
 

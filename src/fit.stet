@@ -1,17 +1,15 @@
 // Fits a spectrum as a blend of the references, standing on a smooth background.
 import math
 import ./background { Background }
-import ./bell
 import ./cholesky { Cholesky, Matrix }
 import ./nonnegative
 import ./references { References }
 import ./refusal { Refusal }
 import ./signature { isolate }
-import ./spectrum { Spectrum, peak_width }
+import ./spectrum { Spectrum }
 import ./stretch { Cut, stretch }
 import ./vectors { multiply, subtract }
-import ./widening
-import ./widths
+import ./widths { Widths }
 
 // How often a fit is redone with the noise that the last one predicts.
 const refits = 2
@@ -50,7 +48,7 @@ pub data Fit { estimates: List<Estimate>, expected: List<F64>, background: List<
 pub type Fitter {
   pub readonly channels: Size,
   pub readonly shapes: List<List<F64>>,
-  pub readonly narrowest_peak: Size,  // in channels, at half its height
+  pub readonly narrowest_peak: Size,  // its counted width, in channels
   pub readonly supple: Background,
   stiff: Background,
 }
@@ -84,14 +82,12 @@ pub fn Fitter.new(references: References) -> Fitter {
 
 fn fitter_for(signatures: List<List<F64>>, channels: Size) -> Fitter {
   shapes = signatures.map(peaks => shape_of(peaks))
-  bells = signatures.flat_map(peaks => bell.find(peaks))
-  detector_widths = widening.by_channel(bells, widths.narrowest(shapes), channels)
-  supple = Background(detector_widths, widths.by_channel(shapes, channels), :supple)
+  Widths { detector, covering, narrowest_counted } = Widths(signatures, shapes, channels)
+  supple = Background(detector, covering, :supple)
 
   // This one ignores peaks that are wider than the detector's, so scatter doesn't stiffen it.
-  stiff = Background(detector_widths, detector_widths, :stiff)
-  narrowest_peak = shapes.map(shape => peak_width(shape)).min() else panic("a scan has references")
-  Fitter { channels, shapes, narrowest_peak, supple, stiff }
+  stiff = Background(detector, detector, :stiff)
+  Fitter { channels, shapes, narrowest_peak: narrowest_counted, supple, stiff }
 }
 
 // A reference with no peaks gets a flat shape, which can't be told from the background.

@@ -2,7 +2,7 @@
 // bright spot on a faint background measures those channels far better than the reference did, so
 // it wouldn't match a tail that was cut off, or one that kept the noise.
 import ./runs { Run, runs_where }
-import ./spectrum { peak_width }
+import ./widths { counted_width }
 
 // A channel is clear if it stands this many standard deviations above the background.
 const clear_deviations = 20.0
@@ -17,7 +17,7 @@ const min_bend = 1.85
 pub fn redraw(peaks: [F64], deviations: [F64]) -> List<F64> {
   require peaks.size == deviations.size
 
-  width = peak_width(peaks)
+  width = counted_width(peaks)
   is_clear = List.filled_by(peaks.size, i => peaks[i] > clear_deviations * deviations[i])
   var tails: List<F64?> = List.filled(peaks.size, none)
   for Run { start, end } in runs_where(is_clear.size, i => is_clear[i]) {

@@ -21,7 +21,7 @@ type Line { anchor: Bell, slope: F64 }
 
 // Returns a width for each channel, in whole channels at half height. None is below `narrowest`,
 // which is that of the narrowest reference.
-pub fn by_channel(bells: [Bell], narrowest: F64, channels: Size) -> List<F64> {
+pub fn detector_widths(bells: [Bell], narrowest: F64, channels: Size) -> List<F64> {
   line =
     best_line(bells, narrowest, end: F64(channels)) else return List.filled(channels, narrowest)
   List.filled_by(channels, i => max(line.width_at(F64(i) + 0.5).round(), narrowest))

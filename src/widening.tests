@@ -4,14 +4,13 @@ import ./labs { draw_reference, draw_resolution }
 import ./references { Reference }
 import ./signature { isolate }
 import ./tube { Resolution, Sample, lone_peak, silicon }
-import ./widths
+import ./widths { Widths }
 
 // Returns the width that's worked out for an energy. Both are in keV.
 fn width_from(references: [Reference], energy: F64) -> F64 {
   signatures = references.map(reference => isolate(reference.spectrum))
-  bells = signatures.flat_map(peaks => bell.find(peaks))
   channel = (energy * 51.2).to_int_clamped(0, 2047)
-  by_channel(bells, widths.narrowest(signatures), 2048)[channel] / 51.2
+  Widths(signatures, shapes: signatures, channels: 2048).detector[channel] / 51.2
 }
 
 fn expect_within_a_channel(references: [Reference], resolution: Resolution) {
@@ -61,4 +60,4 @@ test "drawn references for plaster and a pigment give a drawn detector's widths"
   expect (width_from(references, 25.0) / resolution.width_at(25.0) - 1.0).abs() < 0.15
 }
 
-expect by_channel([], narrowest: 2.0, channels: 16) == List.filled(16, 2.0)
+expect detector_widths([], narrowest: 2.0, channels: 16) == List.filled(16, 2.0)
