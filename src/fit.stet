@@ -1,8 +1,9 @@
 // Fits a spectrum as a blend of the references, standing on a smooth background.
 import math
 import ./background { Background }
-import ./cholesky { Cholesky, Matrix }
-import ./nonnegative
+import ./blend { Blend, WeightedSpot }
+import ./cholesky { Cholesky }
+import ./equations { gram_matrix }
 import ./references { References }
 import ./refusal { Refusal }
 import ./signature { isolate }
@@ -115,7 +116,7 @@ pub fn Fitter.fit(self, spectrum: Spectrum) -> Fit {
   counts = spectrum.map(count => F64(count))
   var variances = counts
   for _ in 0..refits {
-    expected = @blend(@stiff, counts, variances).expected
+    expected = @expected_counts(counts, variances)
     variances = List.filled_by(@channels, i => {
       max(expected[i], ((counts[i] - expected[i]) / outlier_deviations).powi(2))
     })
@@ -142,63 +143,45 @@ pub fn Fitter.shapes_at(self, gain: F64, cut: Cut) -> List<List<F64>> {
 }
 
 fn Fitter.fit_with_variances(self, counts: [F64], variances: [F64]) -> Fit {
-  expected = @blend(@stiff, counts, variances).expected
-  blend = @blend(@supple, counts, variances)
+  expected = @expected_counts(counts, variances)
+  blend = Blend(WeightedSpot(counts, variances, @supple), @shapes)
+
+  // The mark forgives a share of all that isn't background, for flaws in the references. Taking off
+  // the supple fit's amounts makes that a share of the pigment that's reported. The stiff fit's may
+  // include part of a tube's edge, which should earn no such allowance.
   var background = expected
   for i, amount in blend.amounts { subtract(edit background, amount, @shapes[i]) }
 
-  errors = blend.standard_errors(variances)
+  errors = standard_errors(blend, variances)
   estimates =
     List.filled_by(@shapes.size, i => Estimate { counts: blend.amounts[i], error: errors[i] })
   Fit { estimates, expected, background }
 }
 
-// One round of a fit. `peaks` are the weighted shapes without their background, and `gram` has
-// their dot products.
-type Blend { amounts: List<F64>, expected: List<F64>, peaks: List<List<F64>>, gram: Matrix }
+// Returns the count that the best blend on the stiff background has in each channel.
+fn Fitter.expected_counts(self, counts: [F64], variances: [F64]) -> List<F64> {
+  spot = WeightedSpot(counts, variances, @stiff)
+  blend = Blend(spot, @shapes)
+  var misses = copy spot.residue
+  for i, amount in blend.amounts { subtract(edit misses, amount, blend.columns[i]) }
 
-fn Fitter.blend(self, background: Background, counts: [F64], variances: [F64]) -> Blend {
-  // A channel is weighted as if its variance were at least one, or empty ones would rule the fit.
-  scales = variances.map(variance => 1.0 / max(variance, 1.0).sqrt())
-  remover = background.remover(scales)
-  peaks = @shapes.map(shape => remover.remove(multiply(shape, scales)))
-  var residue = remover.remove(multiply(counts, scales))
-
-  gram = gram_matrix(peaks)
-  amounts = nonnegative.solve(gram, peaks.map(peak => math.dot(peak, residue)))
-  for i, amount in amounts { subtract(edit residue, amount, peaks[i]) }
-
-  expected = List.filled_by(@channels, i => counts[i] - residue[i] / scales[i])
-  Blend { amounts, expected, peaks, gram }
+  List.filled_by(@channels, i => counts[i] - misses[i] / spot.scales[i])
 }
 
-simd fn Blend.standard_errors(self, variances: [F64]) -> List<F64> {
+simd fn standard_errors(blend: Blend, variances: [F64]) -> List<F64> {
   // A nearly empty channel was weighted as if it had this much more variance than it has.
   excess = variances.map(variance => max(1.0 - variance, 0.0))
-  factor = Cholesky(@gram)
-  List.filled_by(@peaks.size, i => {
+  factor = Cholesky(blend.equations.gram)
+  List.filled_by(blend.columns.size, i => {
     // The inverse allows for overlap: the more that other references can mimic one, the larger its
     // error is.
-    inverse = factor.solve(List.filled_by(@peaks.size, j => if i == j { 1.0 } else { 0.0 }))
+    inverse = factor.solve(List.filled_by(blend.columns.size, j => if i == j { 1.0 } else { 0.0 }))
 
     // How far one weighted count in each channel moves the estimate, apart from its sign.
     var pull = List.filled(variances.size, 0.0)
-    for j, peak in @peaks { subtract(edit pull, inverse[j], peak) }
+    for j, column in blend.columns { subtract(edit pull, inverse[j], column) }
 
     variance = inverse[i] - math.dot(multiply(pull, pull), excess)
     max(variance, min_error * min_error).sqrt()
   })
-}
-
-pub simd fn gram_matrix(vectors: List<List<F64>>) -> Matrix {
-  var gram = List.filled(vectors.size, List.filled(vectors.size, 0.0))
-  for i in 0..vectors.size {
-    for j in 0..=i {
-      product = math.dot(vectors[i], vectors[j])
-      gram[i][j] = product
-      gram[j][i] = product
-    }
-  }
-
-  cholesky.stabilize(gram)
 }

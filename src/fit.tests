@@ -6,8 +6,8 @@ import ./quality
 import ./references { Reference }
 import ./tube { Sample, add, hump, with_total }
 
-const blend: List<(Element, F64)> = [(:iron, 30_000.0), (:arsenic, 5000.0), (:lead, 200_000.0)]
-const blend_counts = [30_000.0, 0.0, 0.0, 5000.0, 200_000.0]
+const mixture: List<(Element, F64)> = [(:iron, 30_000.0), (:arsenic, 5000.0), (:lead, 200_000.0)]
+const mixture_counts = [30_000.0, 0.0, 0.0, 5000.0, 200_000.0]
 
 fn fitter() -> Fitter { Fitter(references_for(Element.all)) }
 
@@ -23,19 +23,19 @@ fn expect_standard_scatter(misses: [F64]) {
 }
 
 test "overlapping elements are separated exactly" {
-  exact = means(blend)
+  exact = means(mixture)
   fit = fitter().fit_with_variances(exact, exact)
-  for i, estimate in fit.estimates { expect (estimate.counts - blend_counts[i]).abs() < 0.01 }
+  for i, estimate in fit.estimates { expect (estimate.counts - mixture_counts[i]).abs() < 0.01 }
 }
 
 // Rounding to whole counts adds a little noise. With no background, mercury has almost no counting
 // noise to compare that with, so it's allowed a count for the rounding of its neighbors' tails.
 test "the background doesn't change the estimates" {
   background = each(0.0, 100.0, 1e6)
-  fit = fitter().fit(noiseless(means(blend, background)))
+  fit = fitter().fit(noiseless(means(mixture, background)))
   for i, Estimate { counts, error } in fit.estimates {
     rounding = if background == 0.0 and Element.all[i] is :mercury { 1.0 } else { 0.0 }
-    expect (counts - blend_counts[i]).abs() < error / 5.0 + rounding
+    expect (counts - mixture_counts[i]).abs() < error / 5.0 + rounding
   }
 }
 
@@ -117,7 +117,7 @@ test "a flat background changes nothing, however faint the reference's peaks are
   clean = noiseless(means([(:lead, draw_scale(edit rng, 20.0, 1e9))]))
   top = clean.max() else panic("a spectrum has channels")
   raised = clean.map(count => count + min(level, u32.max_value() - top))
-  spot = noisy(edit rng, means(blend, background: 100.0))
+  spot = noisy(edit rng, means(mixture, background: 100.0))
   expect Fitter(references_of([raised])).fit(spot) == Fitter(references_of([clean])).fit(spot)
 }
 
@@ -132,13 +132,13 @@ test "a clean reference keeps its counts, even if its peaks are crowded, wide or
 test "estimates scatter around the truth by their standard errors" {
   set_time_limit(120s)
   fitting = fitter()
-  spot = means(blend, background: each(5.0, 2000.0))
+  spot = means(mixture, background: each(5.0, 2000.0))
   var rng = random.new(1)
   fits = List.filled_by(300, _ => fitting.fit(noisy(edit rng, spot)))
 
   for element in [Element.iron, :arsenic, :lead] {
     i = Int(element)
-    misses = fits.map(fit => (fit.estimates[i].counts - blend_counts[i]) / fit.estimates[i].error)
+    misses = fits.map(fit => (fit.estimates[i].counts - mixture_counts[i]) / fit.estimates[i].error)
     expect (math.sum(misses) / 300.0).abs() < 0.2
     expect 0.85 < (math.dot(misses, misses) / 300.0).sqrt() < 1.15
   }

@@ -50,8 +50,8 @@ fn slide(shape: [F64], subject: Subject, gains: [F64]) -> List<F64> {
     .filled_by(shape.size, i => i)
     .filter(i => shape[i] >= min_height * highest)
     .sorted_by(i => -shape[i])
-  pulls = multiply(subject.residue, subject.scales)
-  weights = multiply(subject.scales, subject.scales)
+  pulls = multiply(subject.spot.residue, subject.spot.scales)
+  weights = multiply(subject.spot.scales, subject.spot.scales)
   gains.map(gain => {
     var pull = 0.0, weight = 0.0
     for channel in tall.first_items(max_channels_used) {

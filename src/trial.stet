@@ -1,12 +1,11 @@
 // Scores how well a gain explains a spot, and climbs from a rough gain to the best one near it.
 import math
-import ./background { Remover }
-import ./cholesky { Matrix }
+import ./blend { Blend, WeightedSpot }
 import ./drift { Drift }
-import ./fit { Fitter, gram_matrix }
-import ./nonnegative
+import ./equations { Equations }
+import ./fit { Fitter }
 import ./stretch { stretch }
-import ./vectors { multiply, subtract }
+import ./vectors { subtract }
 
 // An element has a say in the gain only if it lowers chi-square by this much, as one at the noise
 // limit would. Otherwise the gain would be tuned to whatever noise looks most like pigment.
@@ -21,27 +20,19 @@ const max_steps = 8
 const optimism = 4.0
 
 // A spot that's ready for trials. All of them weigh its channels alike, so their scores compare.
-pub type Subject {
-  fitter: read Fitter,
-  pub readonly drift: Drift,
-  pub readonly scales: List<F64>,
-  remover: Remover,
-  pub readonly residue: List<F64>,  // the weighted counts, without their background
-}
+pub type Subject { fitter: read Fitter, pub readonly drift: Drift, pub readonly spot: WeightedSpot }
 
 pub fn Subject.new(fitter: Fitter, drift: Drift, counts: [F64]) -> Subject {
   claim identical(result.drift, drift)
 
   // No fit has predicted the noise yet. A channel's neighbors say if it just came out low.
   reach = fitter.narrowest_peak.ceil_div(2)
-  scales = List.filled_by(counts.size, i => {
+  variances = List.filled_by(counts.size, i => {
     near = counts[max(i - reach, 0)..min(i + reach + 1, counts.size)]
-    1.0 / max(max(counts[i], math.sum(near) / F64(near.size)), 1.0).sqrt()
+    max(counts[i], math.sum(near) / F64(near.size))
   })
 
-  remover = fitter.supple.remover(scales)
-  residue = remover.remove(multiply(counts, scales))
-  Subject { fitter, drift, scales, remover, residue }
+  Subject { fitter, drift, spot: WeightedSpot(counts, variances, fitter.supple) }
 }
 
 // The score is how far the elements lower chi-square, less their price. `step` is the change of
@@ -70,31 +61,27 @@ pub fn Subject.try_gain(self, gain: F64) -> Trial {
   proved require @drift.allows(gain)
   claim identical(result.gain, gain)
 
-  peaks = @fitter.shapes_at(gain, @drift.cut).map(shape => @weigh(shape))
-  all = Equations(peaks, @residue)
-  amounts = nonnegative.solve(all.gram, all.target)
+  Blend { columns, equations, amounts } = Blend(@spot, @fitter.shapes_at(gain, @drift.cut))
   faintest_first = List
-    .filled_by(peaks.size, i => i)
+    .filled_by(columns.size, i => i)
     .filter(i => amounts[i] > 0.0)
-    .sorted_by(i => amounts[i] * all.gram[i][i].sqrt())
-  present = all.worth_their_price(faintest_first, free: [])
-  score = all.explained(present) - element_price * F64(present.size)
+    .sorted_by(i => amounts[i] * equations.gram[i][i].sqrt())
+  present = worth_their_price(equations, faintest_first, free: [])
+  score = equations.explained(present) - element_price * F64(present.size)
   elements = present.sorted()
   if present.is_empty() { return Trial { gain, elements, score } }
 
   // This is a step of Gauss and Newton's method, in which the change of gain is one more unknown.
   // It takes over from any element that was only standing in for it.
-  sloped = Equations(present.map(i => peaks[i]) + [@slope(gain, present, amounts)], @residue)
+  sloped = Equations(present.map(i => columns[i]) + [@slope(gain, present, amounts)], @spot.residue)
   change = present.size
-  needed = sloped.worth_their_price(List.filled_by(change, i => i), free: [change])
+  needed = worth_their_price(sloped, List.filled_by(change, i => i), free: [change])
   step = sloped.solve(needed + [change])[change]
   promise = step * step * sloped.gram[change][change]
   Trial { gain, elements, score, step, promise }
 }
 
-fn Subject.weigh(self, shape: [F64]) -> List<F64> { @remover.remove(multiply(shape, @scales)) }
-
-// Returns how fast a blend's weighted peaks change with the gain.
+// Returns how fast a blend's weighted counts change with the gain.
 fn Subject.slope(self, gain: F64, elements: [Int], amounts: [F64]) -> List<F64> {
   nudge = 1e-7
   var blend = List.filled(@fitter.channels, 0.0)
@@ -104,28 +91,15 @@ fn Subject.slope(self, gain: F64, elements: [Int], amounts: [F64]) -> List<F64> 
 
   var slope = stretch(blend, gain + nudge, @drift.cut)
   subtract(edit slope, 1.0, stretch(blend, gain - nudge, @drift.cut))
-  @weigh(slope)
+  @spot.column_for(slope)
 }
-
-// The equations of a least-squares fit, which can be solved for any choice of their unknowns.
-type Equations { gram: Matrix, target: List<F64> }
-
-fn Equations.new(columns: List<List<F64>>, values: [F64]) -> Equations {
-  Equations { gram: gram_matrix(columns), target: columns.map(column => math.dot(column, values)) }
-}
-
-fn Equations.solve(self, unknowns: [Int]) -> List<F64> {
-  nonnegative.solve_free(@gram, @target, unknowns)
-}
-
-fn Equations.explained(self, unknowns: [Int]) -> F64 { math.dot(@solve(unknowns), @target) }
 
 // Leaves out each element in turn, if those that are left and the free unknowns do nearly as well.
-fn Equations.worth_their_price(self, elements: [Int], free: [Int]) -> List<Int> {
-  var kept = copy elements, explained = @explained(elements + free)
+fn worth_their_price(equations: Equations, elements: [Int], free: [Int]) -> List<Int> {
+  var kept = copy elements, explained = equations.explained(elements + free)
   for element in elements {
     others = kept.filter(other => other != element)
-    without = @explained(others + free)
+    without = equations.explained(others + free)
     if explained - without < element_price { (kept, explained) = (others, without) }
   }
 

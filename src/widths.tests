@@ -1,9 +1,7 @@
 import ./tube { add, lone_peak }
-import ./spectrum
+import ./spectrum { Spectrum }
 
-fn width_of(spectrum: spectrum.Spectrum) -> Size {
-  counted_width(spectrum.map(count => F64(count)))
-}
+fn width_of(spectrum: Spectrum) -> Size { counted_width(spectrum.map(count => F64(count))) }
 
 expect width_of([0, 0, 4, 5, 9, 6, 4, 0, 0, 8, 8, 8, 8, 8, 0, 0]) == 3
 expect width_of([9, 5, 0, 0, 0, 0, 0, 0, 0, 0, 0, 0, 0, 0, 0, 0]) == 2
