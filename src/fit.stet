@@ -4,12 +4,13 @@ import ./background { Background }
 import ./blend { Blend, WeightedSpot }
 import ./cholesky { Cholesky }
 import ./equations { gram_matrix }
+import ./estimate { Estimate, estimates_of }
 import ./references { References }
 import ./refusal { Refusal }
 import ./signature { isolate }
 import ./spectrum { Spectrum }
 import ./stretch { Cut, stretch }
-import ./vectors { multiply, subtract }
+import ./vectors { subtract }
 import ./widths { Widths }
 
 // How often a fit is redone with the noise that the last one predicts.
@@ -25,17 +26,6 @@ const min_distinct_share = 0.01
 // With less of a reference left on the spectrum, a stray count under its tail would read as a huge
 // strength.
 const min_share_inside = 0.01
-
-type Amount = F64 where 0.0 <= it < F64.infinity()
-
-// A handful of counts says too little about its own scatter. This is the error of nine counts on
-// their own, and no fewer can be three errors from zero.
-const min_error = 3.0
-
-type StandardError = F64 where min_error <= it < F64.infinity()
-
-// The counts that came from one element, and their standard error.
-pub data Estimate { counts: Amount, error: StandardError }
 
 // The estimates are in the references' order. `expected` is the fitted count in each channel, and
 // `background` is the part of it that doesn't come from the references.
@@ -152,10 +142,7 @@ fn Fitter.fit_with_variances(self, counts: [F64], variances: [F64]) -> Fit {
   var background = expected
   for i, amount in blend.amounts { subtract(edit background, amount, @shapes[i]) }
 
-  errors = standard_errors(blend, variances)
-  estimates =
-    List.filled_by(@shapes.size, i => Estimate { counts: blend.amounts[i], error: errors[i] })
-  Fit { estimates, expected, background }
+  Fit { estimates: estimates_of(blend, variances), expected, background }
 }
 
 // Returns the count that the best blend on the stiff background has in each channel.
@@ -166,22 +153,4 @@ fn Fitter.expected_counts(self, counts: [F64], variances: [F64]) -> List<F64> {
   for i, amount in blend.amounts { subtract(edit misses, amount, blend.columns[i]) }
 
   List.filled_by(@channels, i => counts[i] - misses[i] / spot.scales[i])
-}
-
-simd fn standard_errors(blend: Blend, variances: [F64]) -> List<F64> {
-  // A nearly empty channel was weighted as if it had this much more variance than it has.
-  excess = variances.map(variance => max(1.0 - variance, 0.0))
-  factor = Cholesky(blend.equations.gram)
-  List.filled_by(blend.columns.size, i => {
-    // The inverse allows for overlap: the more that other references can mimic one, the larger its
-    // error is.
-    inverse = factor.solve(List.filled_by(blend.columns.size, j => if i == j { 1.0 } else { 0.0 }))
-
-    // How far one weighted count in each channel moves the estimate, apart from its sign.
-    var pull = List.filled(variances.size, 0.0)
-    for j, column in blend.columns { subtract(edit pull, inverse[j], column) }
-
-    variance = inverse[i] - math.dot(multiply(pull, pull), excess)
-    max(variance, min_error * min_error).sqrt()
-  })
 }

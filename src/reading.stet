@@ -1,5 +1,5 @@
 // Decides what to report for one element at one spot.
-import ./fit { Estimate }
+import ./estimate { Estimate }
 
 // The noise limit, in standard errors. Noise alone passes it at about one spot in 700.
 const noise_limit = 3.0
