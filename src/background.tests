@@ -1,6 +1,7 @@
 import random
+import ./basis { Basis }
 import ./detector { noiseless }
-import ./fit { Fitter }
+import ./fit { Fit }
 import ./labs { draw_reference, draw_resolution, draw_scale }
 import ./references { Reference, References }
 import ./report { Report }
@@ -184,7 +185,7 @@ test "where peaks widen, bare wall is good and doesn't read as pigment" {
 
 // The first reference's standard error on bare wall, which sets how much of it can be detected.
 fn first_error(references: References) -> F64 {
-  Fitter(references).fit(noiseless(hump(1e5))).estimates[0].error
+  Fit(Basis(references), noiseless(hump(1e5))).estimates[0].error
 }
 
 test "on any drawn detector, references far from an element hardly raise its noise limit" {

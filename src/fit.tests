@@ -1,15 +1,16 @@
+import math
 import random
 import ./detector { Element, means, noiseless, noisy, references_for, references_of }
 import ./fresco { Pigment, painted, palette }
 import ./labs { draw_lab, draw_scale }
 import ./quality
-import ./references { Reference }
+import ./references { Reference, References }
 import ./tube { Sample, add, hump, with_total }
 
 const mixture: List<(Element, F64)> = [(:iron, 30_000.0), (:arsenic, 5000.0), (:lead, 200_000.0)]
 const mixture_counts = [30_000.0, 0.0, 0.0, 5000.0, 200_000.0]
 
-fn fitter() -> Fitter { Fitter(references_for(Element.all)) }
+fn full_basis() -> Basis { Basis(references_for(Element.all)) }
 
 type Channels = Int where 16 <= it <= 8192
 
@@ -24,7 +25,7 @@ fn expect_standard_scatter(misses: [F64]) {
 
 test "overlapping elements are separated exactly" {
   exact = means(mixture)
-  fit = fitter().fit_with_variances(exact, exact)
+  fit = Fit.with_variances(full_basis(), exact, exact)
   for i, estimate in fit.estimates { expect (estimate.counts - mixture_counts[i]).abs() < 0.01 }
 }
 
@@ -32,7 +33,7 @@ test "overlapping elements are separated exactly" {
 // noise to compare that with, so it's allowed a count for the rounding of its neighbors' tails.
 test "the background doesn't change the estimates" {
   background = each(0.0, 100.0, 1e6)
-  fit = fitter().fit(noiseless(means(mixture, background)))
+  fit = Fit(full_basis(), noiseless(means(mixture, background)))
   for i, Estimate { counts, error } in fit.estimates {
     rounding = if background == 0.0 and Element.all[i] is :mercury { 1.0 } else { 0.0 }
     expect (counts - mixture_counts[i]).abs() < error / 5.0 + rounding
@@ -43,7 +44,7 @@ test "a reference's brightness doesn't matter" {
   var dim = References()
   dim.add(Reference { name: "lead", spectrum: noiseless(means([(:lead, 1e6)])) })
   references = each(dim, references_for([:lead]))
-  fit = Fitter(references).fit(noiseless(means([(:lead, 50_000.0)], background: 100.0)))
+  fit = Fit(Basis(references), noiseless(means([(:lead, 50_000.0)], background: 100.0)))
   expect (fit.estimates[0].counts - 50_000.0).abs() < 10.0
 }
 
@@ -53,8 +54,8 @@ test "references that are half a tube's background give the true counts" {
   var rng = random.new(7), spot = hump(each(0.0, 30_000.0))
   for (sample, counts) in paint { spot = add(spot, sample.peaks(counts)) }
   measured = paint.map(((sample, _)) => noisy(edit rng, add(sample.peaks(5e5), hump(5e5))))
-  fitting = Fitter(references_of(measured))
-  fits = List.filled_by(200, _ => fitting.fit(noisy(edit rng, spot)))
+  basis = Basis(references_of(measured))
+  fits = List.filled_by(200, _ => Fit(basis, noisy(edit rng, spot)))
   for i, (_, counts) in paint {
     mean = math.sum_of(fits, fit => fit.estimates[i].counts) / 200.0
     expect (mean / counts - 1.0).abs() < 0.02
@@ -67,7 +68,7 @@ fn noisy_or_not(edit rng: random.Rng, means: [F64]) -> Spectrum {
 
 // Fits a spot that has a million counts of an element, and returns the share of them that's found.
 fn share_found(reference: Spectrum, shape: [F64]) -> F64 {
-  fit = Fitter(references_of([reference])).fit(noiseless(shape.map(share => 1e6 * share + 100.0)))
+  fit = Fit(Basis(references_of([reference])), noiseless(shape.map(share => 1e6 * share + 100.0)))
   fit.estimates[0].counts / 1e6
 }
 
@@ -80,9 +81,9 @@ test "on drawn tubes, measured references split a spot into its true pigment and
     (kilovolts, cutoff) = (draw_scale(edit rng, 22.0, 50.0), draw_scale(edit rng, 2.0, 8.0))
     counts = draw_scale(edit rng, 2e5, 1e9)
     under = hump(counts * draw_scale(edit rng, 0.01, 1.0), kilovolts, cutoff)
-    fitting = Fitter(references_of([noisy_or_not(edit rng, add(sample.peaks(counts), under))]))
+    basis = Basis(references_of([noisy_or_not(edit rng, add(sample.peaks(counts), under))]))
     spot = noiseless(sample.peaks(2e4).map(mean => mean + 50.0))
-    fit = fitting.fit(spot)
+    fit = Fit(basis, spot)
     expect (fit.estimates[0].counts - 2e4).abs() < 1000.0
     expect (math.sum(fit.background) - 50.0 * F64(spot.size)).abs() < 1000.0
     expect quality.judge(spot, fit.expected, fit.background) == :good
@@ -118,23 +119,23 @@ test "a flat background changes nothing, however faint the reference's peaks are
   top = clean.max() else panic("a spectrum has channels")
   raised = clean.map(count => count + min(level, u32.max_value() - top))
   spot = noisy(edit rng, means(mixture, background: 100.0))
-  expect Fitter(references_of([raised])).fit(spot) == Fitter(references_of([clean])).fit(spot)
+  expect Fit(Basis(references_of([raised])), spot) == Fit(Basis(references_of([clean])), spot)
 }
 
 test "a clean reference keeps its counts, even if its peaks are crowded, wide or faint" {
   var rng = random.new(8)
   peaks = each(Sample.all).peaks(each(300.0, 1e4, 1e9))
   reference = each(noiseless(peaks), noisy(edit rng, peaks))
-  fit = Fitter(references_of([reference])).fit(reference)
+  fit = Fit(Basis(references_of([reference])), reference)
   expect (fit.estimates[0].counts / math.sum_of(reference, count => F64(count)) - 1.0).abs() < 1e-6
 }
 
 test "estimates scatter around the truth by their standard errors" {
   set_time_limit(120s)
-  fitting = fitter()
+  basis = full_basis()
   spot = means(mixture, background: each(5.0, 2000.0))
   var rng = random.new(1)
-  fits = List.filled_by(300, _ => fitting.fit(noisy(edit rng, spot)))
+  fits = List.filled_by(300, _ => Fit(basis, noisy(edit rng, spot)))
 
   for element in [Element.iron, :arsenic, :lead] {
     i = Int(element)
@@ -154,7 +155,7 @@ test "drawn blends are found to within their standard errors, and their spots ar
     truth = lab.draw_blend(edit rng)
     level = if rng.chance(0.1) { 0.0 } else { draw_scale(edit rng, 0.1, F64(lab.channels).powi(2)) }
     spectrum = noisy(edit rng, lab.means(truth, lab.draw_background(edit rng, level)))
-    fit = lab.fitter.fit(spectrum)
+    fit = Fit(lab.basis, spectrum)
     expect quality.judge(spectrum, fit.expected, fit.background) == :good
 
     for i, Estimate { counts, error } in fit.estimates {
@@ -180,7 +181,7 @@ test "drawn blends without noise are separated exactly, however bright the backg
   truth = lab.draw_blend(edit rng)
   background = lab.draw_background(edit rng, draw_scale(edit rng, 0.01, 1e9), max_decay: 0.0)
   exact = lab.means(truth, background)
-  fit = lab.fitter.fit_with_variances(exact, exact)
+  fit = Fit.with_variances(lab.basis, exact, exact)
   for i, Estimate { counts, error } in fit.estimates {
     expect (counts - truth[i]).abs() < error / 20.0
   }
@@ -198,7 +199,7 @@ test "each drawn element's standard error is the scatter of its own estimates" {
   truth = lab.shapes.map(_ => draw_scale(edit rng, 1e5, 1e7))
   spot =
     lab.means(truth, lab.draw_background(edit rng, draw_scale(edit rng, 10.0, 1e6), max_decay: 0.0))
-  fits = List.filled_by(400, _ => lab.fitter.fit(noisy(edit rng, spot)))
+  fits = List.filled_by(400, _ => Fit(lab.basis, noisy(edit rng, spot)))
   for i, counts in truth {
     expect_standard_scatter(
       fits.map(fit => (fit.estimates[i].counts - counts) / fit.estimates[i].error)
@@ -216,7 +217,7 @@ test "in faint spots too, each drawn element's standard error is the scatter of 
   background = lab.draw_background(edit rng, draw_scale(edit rng, 0.001, 3.0))
   var truth = lab.shapes.map(_ => 40.0), fits = List<Fit>()
   while fits.size < 200 {
-    fit = lab.fitter.fit(noisy(edit rng, lab.means(truth, background)))
+    fit = Fit(lab.basis, noisy(edit rng, lab.means(truth, background)))
     if fit.estimates.find_where(estimate => estimate.counts == 0.0) is some(held) {
       truth[held] *= 2.0
       fits.clear()
@@ -233,7 +234,7 @@ test "in faint spots too, each drawn element's standard error is the scatter of 
 
 test "a large peak with no reference doesn't disturb the others" {
   spot = means([(:iron, 30_000.0), (:copper, 500_000.0)], background: 200.0)
-  fit = Fitter(references_for([:iron])).fit(noiseless(spot))
+  fit = Fit(Basis(references_for([:iron])), noiseless(spot))
   expect (fit.estimates[0].counts - 30_000.0).abs() < fit.estimates[0].error
 }
 
@@ -249,7 +250,7 @@ test "a steep background doesn't pass for an element" {
     200.0 * max(50.0 - energy, 0.0) / energy * (-(5.0 / energy).powi(3)).exp()
   })
 
-  fit = Fitter(references).fit(noiseless(steep))
+  fit = Fit(Basis(references), noiseless(steep))
   for Estimate { counts, error } in fit.estimates { expect counts < error / 5.0 }
   for channel, mean in steep {
     expect (fit.expected[channel] - mean).abs() < 1.0 + mean.sqrt()
@@ -267,8 +268,8 @@ test "any counts give finite estimates that aren't negative" (
     }
   }
 
-  fitting = Fitter(references) catch :indistinct_references(_) { return }
-  fit = fitting.fit(copy spot[..])
+  basis = Basis(references) catch :indistinct_references(_) { return }
+  fit = Fit(basis, copy spot[..])
   expect fit.expected.all(count => count.is_finite())
   for Estimate { counts, error } in fit.estimates {
     expect 0.0 <= counts < F64.infinity() and 0.0 < error < F64.infinity()
@@ -284,10 +285,10 @@ test "any references on noisy backgrounds give finite estimates that aren't nega
     noisy(edit rng, add(with_total(draw_scale(edit rng, 1e4, 1e7), shape), under))
   })
 
-  fitting = Fitter(references_of(spectra)) catch :indistinct_references(_) { return }
+  basis = Basis(references_of(spectra)) catch :indistinct_references(_) { return }
   dips = spectra[0].map(count => u32.max_value() - count)
   for spot in [spectra[0], dips] {
-    for estimate in fitting.fit(spot).estimates { expect 0.0 <= estimate.counts < F64.infinity() }
+    for estimate in Fit(basis, spot).estimates { expect 0.0 <= estimate.counts < F64.infinity() }
   }
 }
 
@@ -305,40 +306,8 @@ test "no mix of empty and full channels makes an error of less than three counts
   })
 
   for i, spectrum in spectra[1..] { references.add(Reference { name: "E{i}", spectrum }) }
-  fitting = Fitter(references) catch :indistinct_references(_) { return }
-  for estimate in fitting.fit(spectra[0]).estimates { expect estimate.error >= 3.0 }
-}
-
-test "a reference has to be about 1% unlike the others" {
-  var references = references_for([:iron])
-  copper = each(9e3, 16e3)  // The background can mimic part of copper's peaks.
-  references.add(Reference {
-    name: "rust",
-    spectrum: noiseless(means([(:iron, 1e6), (:copper, copper)])),
-  })
-
-  if copper < 1e4 {
-    expect Fitter(references) fails :indistinct_references(["iron", "rust"])
-  } else {
-    expect Fitter(references) succeeds
-  }
-}
-
-test "a reference that is a blend of others is refused along with them" {
-  var references = references_for([:iron, :copper, :lead])
-  references.add(Reference {
-    name: "mix",
-    spectrum: noiseless(means([(:iron, 1e6), (:lead, 2e6)])),
-  })
-
-  expect Fitter(references) fails :indistinct_references(["iron", "lead", "mix"])
-}
-
-test "a reference with no peak is refused" {
-  var references = references_for([:iron])
-  spectrum = each(List.filled(512, u32(7)), noiseless(means([], background: 1e6)))
-  references.add(Reference { name: "smooth", spectrum })
-  expect Fitter(references) fails :indistinct_references(["smooth"])
+  basis = Basis(references) catch :indistinct_references(_) { return }
+  for estimate in Fit(basis, spectra[0]).estimates { expect estimate.error >= 3.0 }
 }
 
 // Noise looks like a peak now and then.
@@ -353,7 +322,7 @@ test "drawn references that are all background are refused, with noise or withou
     }
 
     reference = noisy_or_not(edit rng, with_total(draw_scale(edit rng, 5e3, 1e9), heights))
-    _ = Fitter(references_of([reference])) catch :indistinct_references(_) { continue }
+    _ = Basis(references_of([reference])) catch :indistinct_references(_) { continue }
     accepted += 1
   }
 
@@ -363,7 +332,7 @@ test "drawn references that are all background are refused, with noise or withou
 test "at its true gain, a very bright spot has its true counts and no others" {
   (gain, cut) = (each(0.98, 1.001, 1.015), each(0, 50))
   spot = noiseless(painted([(:lead, 1e8)], gain)[cut..])
-  fit = Fitter(palette(cut)).fit_at(spot, gain, cut)
+  fit = Fit.at_gain(Basis(palette(cut)), spot, gain, cut)
   expect quality.judge(spot, fit.expected, fit.background) == :good
   for i, Estimate { counts, error } in fit.estimates {
     expect (counts - if Pigment.all[i] is :lead { 1e8 } else { 0.0 }).abs() < error
@@ -371,17 +340,16 @@ test "at its true gain, a very bright spot has its true counts and no others" {
 }
 
 test "counts that drift off the spectrum still count, until none are left to measure" {
-  fitting = Fitter(references_of([[0, 0, 1, 2, 1, 0, 0, 0, 0, 0, 0, 0, 1, 2, 1, 0]]))
+  basis = Basis(references_of([[0, 0, 1, 2, 1, 0, 0, 0, 0, 0, 0, 0, 1, 2, 1, 0]]))
   spot: Spectrum = [0, 0, 0, 0, 0, 0, 100, 200, 100, 0, 0, 0, 0, 0, 0, 0]
-  expect (fitting.fit_at(spot, 1.0005, 8000).estimates[0].counts - 800.0).abs() < 1.0
-  expect fitting.fit_at(spot, each(0.98, 1.02), 8000).estimates[0].counts == 0.0
+  expect (Fit.at_gain(basis, spot, 1.0005, 8000).estimates[0].counts - 800.0).abs() < 1.0
+  expect Fit.at_gain(basis, spot, each(0.98, 1.02), 8000).estimates[0].counts == 0.0
 }
 
 test "the last of a tail doesn't explain a spike at the spectrum's end" {
-  fitting = Fitter(references_of([[0, 0, 0, 0, 0, 0, 0, 0, 0, 0, 0, 1, 1000, 1, 0, 0]]))
+  basis = Basis(references_of([[0, 0, 0, 0, 0, 0, 0, 0, 0, 0, 0, 1, 1000, 1, 0, 0]]))
   spot: Spectrum = [0, 0, 0, 0, 0, 0, 0, 0, 0, 0, 0, 0, 0, 0, 0, 900]
-  expect fitting.fit_at(spot, 1.0005, 8000).estimates[0].counts == 0.0
+  expect Fit.at_gain(basis, spot, 1.0005, 8000).estimates[0].counts == 0.0
 }
 
-expect Fitter(References()) fails :no_references
-expect fitter().fit(List.filled(511, u32(1))) fails :wrong_channels(512)
+expect Fit(full_basis(), List.filled(511, u32(1))) fails :wrong_channels(512)

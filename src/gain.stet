@@ -1,6 +1,6 @@
 // Chooses the gain that a spot is fitted at, by the rules in NOTES.md.
+import ./basis { Basis }
 import ./drift { Drift }
-import ./fit { Fitter }
 import ./guess { Guess }
 import ./refusal { Refusal }
 import ./spectrum { Spectrum }
@@ -17,18 +17,18 @@ const bright = 400.0
 const max_climbs = 8
 
 // `last_good` is the gain of the scan's last good spot.
-pub fn choose_gain(fitter: Fitter, drift: Drift, spectrum: Spectrum, last_good: F64) -> F64 {
+pub fn choose_gain(basis: Basis, drift: Drift, spectrum: Spectrum, last_good: F64) -> F64 {
   proved require drift.allows(last_good)
-  claim succeeds == (spectrum.size == fitter.channels)
+  claim succeeds == (spectrum.size == basis.channels)
   claim if succeeds { drift.allows(result) }
 
-  if spectrum.size != fitter.channels { fail Refusal.wrong_channels(fitter.channels) }
+  if spectrum.size != basis.channels { fail Refusal.wrong_channels(basis.channels) }
   if not drift.is_followed() { return 1.0 }
 
-  subject = Subject(fitter, drift, spectrum.map(count => F64(count)))
-  far = F64(fitter.narrowest_peak) / 4.0 / F64(fitter.channels + drift.cut)
+  subject = Subject(basis, drift, spectrum.map(count => F64(count)))
+  far = F64(basis.narrowest_peak) / 4.0 / F64(basis.channels + drift.cut)
   var tops = List<Trial>(), goal = 0.0
-  for Guess { gain, slack, .. } in guess.likely_gains(fitter, subject, spacing: far) {
+  for Guess { gain, slack, .. } in guess.likely_gains(basis, subject, spacing: far) {
     if tops.size < max_climbs and tops.all(top => (top.gain - gain).abs() > slack) {
       top = subject.climb(subject.try_gain(gain), goal)
       goal = max(goal, top.score - tie)

@@ -1,5 +1,6 @@
 import random
 import ./detector { noiseless, noisy, references_of }
+import ./fit { Fit }
 import ./fresco { Pigment, painted, palette }
 import ./reading { Reading }
 import ./stretch { Cut }
@@ -29,12 +30,12 @@ test "of far gains that tie, the nearest to the last good one wins, even if it's
 
 test "any element's gain is found after any jump" {
   set_time_limit(120s)
-  (fitter, pigment) = (Fitter(palette()), each(Pigment.all[..8]))
+  (basis, pigment) = (Basis(palette()), each(Pigment.all[..8]))
   var rng = random.new(Int(pigment))
   for _ in 0..10 {
     (last_good, gain) = (0.98 + 0.04 * rng.float(), 0.98 + 0.04 * rng.float())
     spot = noisy(edit rng, painted([(pigment, 2e5)], gain))
-    expect (choose_gain(fitter, Drift { percent: 2.0 }, spot, last_good) - gain).abs() < 0.0003
+    expect (choose_gain(basis, Drift { percent: 2.0 }, spot, last_good) - gain).abs() < 0.0003
   }
 }
 
@@ -42,7 +43,7 @@ test "faint gold is told from mercury by the last good gain, and bright gold by 
   (counts, last_good, expected) =
     each((100.0, 1.005, 1.015), (100.0, 0.995, 0.985), (2000.0, 0.985, 1.015))
   spot = noiseless(painted([(:gold, counts)], 1.015, background: 2.0))
-  gain = choose_gain(Fitter(palette()), Drift { percent: 2.0 }, spot, last_good)
+  gain = choose_gain(Basis(palette()), Drift { percent: 2.0 }, spot, last_good)
   expect (gain - expected).abs() < 0.001
 }
 
@@ -50,13 +51,15 @@ test "faint gold is told from mercury by the last good gain, and bright gold by 
 test "the search doesn't turn noise into an element whose only line is beside a bright one" {
   set_time_limit(120s)
   (gap, counts) = (each(2.0, 4.0, 8.0), each(1e3, 1e5))
-  fitter = Fitter(references_of([noiseless(line(400.0, 1e9)), noiseless(line(400.0 + gap, 1e9))]))
+  basis = Basis(references_of([noiseless(line(400.0, 1e9)), noiseless(line(400.0 + gap, 1e9))]))
   var rng = random.new(1), gain = 1.0, false_detections = 0
   for i in 0..300 {
     means = line(400.0, counts, gain: 1.0 + 0.00002 * F64(i))
     spot = noisy(edit rng, means.map(mean => mean + 10.0))
-    gain = choose_gain(fitter, Drift { percent: 2.0 }, spot, gain)
-    false_detections += Int(Reading(fitter.fit_at(spot, gain, 0).estimates[1], 1.0) is :strength(_))
+    gain = choose_gain(basis, Drift { percent: 2.0 }, spot, gain)
+    false_detections += Int(
+      Reading(Fit.at_gain(basis, spot, gain, 0).estimates[1], 1.0) is :strength(_)
+    )
   }
 
   expect false_detections <= 3
@@ -82,12 +85,12 @@ test "any counts get a gain within the limit, and can be fitted there" (cut: Cut
     spectrum
   })
 
-  fitter = Fitter(references_of(spectra[3..])) catch :indistinct_references(_) { return }
+  basis = Basis(references_of(spectra[3..])) catch :indistinct_references(_) { return }
   drift = Drift { percent: each(1e-300, 0.1, 2.0), cut }
   var gain = 1.0
   for spot in spectra[..3] {
-    gain = choose_gain(fitter, drift, spot, gain)
+    gain = choose_gain(basis, drift, spot, gain)
     expect 1.0 - drift.percent / 100.0 <= gain <= 1.0 + drift.percent / 100.0
-    expect fitter.fit_at(spot, gain, cut).expected.all(count => count.is_finite())
+    expect Fit.at_gain(basis, spot, gain, cut).expected.all(count => count.is_finite())
   }
 }

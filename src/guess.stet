@@ -1,6 +1,6 @@
 // Guesses where a spot's gain might be, by sliding each reference over it alone. That's far cheaper
 // than a trial, so it can look everywhere within the limit.
-import ./fit { Fitter }
+import ./basis { Basis }
 import ./runs { Crest }
 import ./stretch { moved }
 import ./trial { Subject }
@@ -22,14 +22,14 @@ const max_channels_used = 512
 pub data Guess { gain: F64, slack: F64, matched: F64 }
 
 // Returns the gain that suits each of the brightest elements, starting with the best match.
-pub fn likely_gains(fitter: Fitter, subject: Subject, spacing: F64) -> List<Guess> {
+pub fn likely_gains(basis: Basis, subject: Subject, spacing: F64) -> List<Guess> {
   claim every guess in result { subject.drift.allows(guess.gain) }
 
   drift = subject.drift
   reach = (drift.percent / 100.0 / spacing).ceil().to_int() else panic("the spacing isn't zero")
   gains = List.filled_by(2 * reach + 1, i => drift.nearest_allowed(1.0 + F64(i - reach) * spacing))
   prove every gain in gains { drift.allows(gain) }
-  guesses = fitter.shapes.map(shape => best_guess(slide(shape, subject, gains), gains, spacing))
+  guesses = basis.shapes.map(shape => best_guess(slide(shape, subject, gains), gains, spacing))
   prove every guess in guesses { drift.allows(guess.gain) }
   ranked = guesses.sorted_by(guess => -guess.matched)
   ranked.filter(guess => guess.matched >= max(min_match, min_share_of_best * ranked[0].matched))

@@ -1,13 +1,13 @@
 // Draws simulated detectors, elements and walls, for tests that need to know the right answer.
 import math
 import random { Rng }
+import ./basis { Basis }
 import ./detector { noiseless, noisy }
-import ./fit { Fitter }
 import ./references { Reference, References }
 import ./tube { Resolution, Sample, add, hump }
 
 // Each shape is one element's spectrum, and adds up to one count.
-pub data Lab { channels: Size, shapes: List<List<F64>>, fitter: Fitter }
+pub data Lab { channels: Size, shapes: List<List<F64>>, basis: Basis }
 
 // Each power of ten in the range is as likely as the next.
 pub fn draw_scale(edit rng: Rng, low: F64, high: F64) -> F64 { low * (high / low).pow(rng.float()) }
@@ -42,8 +42,8 @@ pub fn draw_lab(edit rng: Rng, channels: Size) -> Lab {
       })
     }
 
-    fitter = Fitter(references) catch :indistinct_references(_) { continue }
-    return Lab { channels, shapes, fitter }
+    basis = Basis(references) catch :indistinct_references(_) { continue }
+    return Lab { channels, shapes, basis }
   }
 }
 
@@ -61,7 +61,7 @@ pub fn Lab.draw_blend(self, edit rng: Rng) -> List<F64> {
 }
 
 // Returns a slope with a broad hill on it, whose top is at most `level` counts a channel.
-// With no decay it's a parabola, which the fitter's spline can follow exactly.
+// With no decay it's a parabola, which the basis's spline can follow exactly.
 pub fn Lab.draw_background(self, edit rng: Rng, level: F64, max_decay: F64 = 4.0) -> List<F64> {
   (first, last, hill, decay) =
     (rng.float(), rng.float(), 12.0 * rng.float(), max_decay * rng.float())

@@ -1,14 +1,15 @@
 import math
 import random
+import ./basis { Basis }
 import ./detector { Element, means, noiseless, noisy, references_for }
-import ./fit { Fit, Fitter }
+import ./fit { Fit }
 import ./labs { draw_lab, draw_reference, draw_resolution, draw_scale }
 import ./references { Reference, References }
 import ./report { Report }
 import ./tube { Sample, add, hump, lone_peak, silicon }
 
-fn judge_fit(fitter: Fitter, spectrum: Spectrum) -> Quality {
-  fit = fitter.fit(spectrum)
+fn judge_fit(basis: Basis, spectrum: Spectrum) -> Quality {
+  fit = Fit(basis, spectrum)
   judge(spectrum, fit.expected, fit.background)
 }
 
@@ -46,9 +47,9 @@ test "a wide peak with no background isn't poor" {
   peak = List.filled_by(512, channel => (-(F64(channel - 256) / 25.0).powi(2)).exp())
   var references = References(), rng = random.new(1)
   references.add(Reference { name: "wide", spectrum: noiseless(peak.map(height => 1e9 * height)) })
-  fitter = Fitter(references)
+  basis = Basis(references)
   for _ in 0..200 {
-    expect judge_fit(fitter, noisy(edit rng, peak.map(height => 1000.0 * height))) == :good
+    expect judge_fit(basis, noisy(edit rng, peak.map(height => 1000.0 * height))) == :good
   }
 }
 
@@ -120,26 +121,26 @@ test "the brightest spectrum doesn't blur the limit in its last channel" {
 }
 
 test "noise alone doesn't make a fit poor, from an empty spot to a very bright one" {
-  fitter = Fitter(references_for(Element.all))
+  basis = Basis(references_for(Element.all))
   brightness = each(0.0, 0.01, 1.0, 100.0, 1e5)
   spot = means([(:iron, 3000.0 * brightness), (:lead, 20_000.0 * brightness)], 20.0 * brightness)
   var rng = random.new(3)
-  for _ in 0..50 { expect judge_fit(fitter, noisy(edit rng, spot)) == :good }
+  for _ in 0..50 { expect judge_fit(basis, noisy(edit rng, spot)) == :good }
 }
 
 test "an element with no reference makes the fit poor, even beside one that has" {
-  fitter = Fitter(references_for([:iron, :lead]))
+  basis = Basis(references_for([:iron, :lead]))
   stranger =
     each((Element.copper, 2000.0), (:copper, 1e8), (:mercury, 3000.0), (:arsenic, 20_000.0))
   spot = means([(:iron, 3000.0), (:lead, 20_000.0), stranger], background: 200.0)
   var rng = random.new(4)
-  for _ in 0..20 { expect judge_fit(fitter, noisy(edit rng, spot)) == :poor }
+  for _ in 0..20 { expect judge_fit(basis, noisy(edit rng, spot)) == :poor }
 }
 
 test "a detector that has drifted by two channels makes the fit poor" {
   spot = means([(:lead, 200_000.0)], background: 200.0)
   drifted = List.filled_by(spot.size, channel => spot[max(channel - 2, 0)])
-  expect judge_fit(Fitter(references_for([:lead])), noiseless(drifted)) == :poor
+  expect judge_fit(Basis(references_for([:lead])), noiseless(drifted)) == :poor
 }
 
 // Whether some element is further from the truth than noise or a 5% flaw would take it.
@@ -158,15 +159,15 @@ fn with_edge(background: [F64], edge: F64, width: F64) -> List<F64> {
 
 test "a bright edge that passes for an element makes the spot poor" {
   set_time_limit(120s)
-  fitter = Fitter(references_for(Element.all))
+  basis = Basis(references_for(Element.all))
   var wrong = 0
   for level in [2e4, 1e6, 1e8] {
     tube = means([], background: level)
     for width in [0.1, 1.0, 3.0, 10.0] {
       for edge in 100..450 by 7 {
         spectrum = noiseless(with_edge(tube, F64(edge), width))
-        if is_wrong(fitter.fit(spectrum), [0.0; 5]) {
-          expect judge_fit(fitter, spectrum) == :poor
+        if is_wrong(Fit(basis, spectrum), [0.0; 5]) {
+          expect judge_fit(basis, spectrum) == :poor
           wrong += 1
         }
       }
@@ -179,9 +180,9 @@ test "a bright edge that passes for an element makes the spot poor" {
 test "a step of a few percent in a bright background doesn't pass for iron in a good spot" {
   step = with_edge(List.filled(512, 50_000.0), edge: 209.0, width: 1.0)
   spectrum = noiseless(step.map(count => 1e6 + count))
-  fitter = Fitter(references_for([:iron]))
-  expect is_wrong(fitter.fit(spectrum), [0.0])
-  expect judge_fit(fitter, spectrum) == :poor
+  basis = Basis(references_for([:iron]))
+  expect is_wrong(Fit(basis, spectrum), [0.0])
+  expect judge_fit(basis, spectrum) == :poor
 }
 
 // Some edges look so like a peak on a smooth curve that the fit leaves nothing to mark.
@@ -194,9 +195,9 @@ test "few drawn edges leave wrong strengths in a good spot" {
     tube = lab.draw_background(edit rng, draw_scale(edit rng, 2e4, 1e9))
     background = with_edge(tube, rng.float() * F64(lab.channels), draw_scale(edit rng, 0.1, 30.0))
     spectrum = noisy(edit rng, lab.means(truth, background))
-    if is_wrong(lab.fitter.fit(spectrum), truth) {
+    if is_wrong(Fit(lab.basis, spectrum), truth) {
       wrong += 1
-      if judge_fit(lab.fitter, spectrum) is :good { unmarked += 1 }
+      if judge_fit(lab.basis, spectrum) is :good { unmarked += 1 }
     }
   }
 
@@ -245,15 +246,13 @@ test "on any drawn detector, a clear peak that no reference explains makes its s
   if rng.chance(0.3) { samples.push(:wide_scatter) }
   for sample in samples { references.add(draw_reference(edit rng, resolution, sample)) }
 
-  (fitter, wall) = (Fitter(references), hump(draw_scale(edit rng, 1e4, 1e5)))
+  (basis, wall) = (Basis(references), hump(draw_scale(edit rng, 1e4, 1e5)))
   shapes = samples.map(sample => resolution.peaks(sample, 1.0))
   for _ in 0..30 {
     energy = draw_scale(edit rng, 4.5, 38.0)
     width = resolution.width_at(energy)
     peak = lone_peak(counts_to_stand(12.0, wall, energy, width), energy, width)
     is_apart = shapes.all(shape => math.dot(shape, peak) < 1e-5 * math.sum(peak))
-    if is_apart {
-      expect judge_fit(fitter, noiseless(add(peak, wall))) == :poor
-    }
+    if is_apart { expect judge_fit(basis, noiseless(add(peak, wall))) == :poor }
   }
 }

@@ -1,6 +1,7 @@
 import random
+import ./basis { Basis }
 import ./detector { Element, means, noiseless, noisy, references_for }
-import ./fit { Fitter }
+import ./fit { Fit }
 import ./labs { draw_lab, draw_scale }
 import ./references { Reference, References }
 
@@ -64,26 +65,26 @@ test "a strength has four digits where it rounds up to a power of ten, and on ei
   }
 }
 
-fn read_all(fitter: Fitter, spectrum: List<u32>, dwell: Dwell) -> List<Reading> {
-  fitter.fit(spectrum).estimates.map(estimate => Reading(estimate, dwell))
+fn read_all(basis: Basis, spectrum: List<u32>, dwell: Dwell) -> List<Reading> {
+  Fit(basis, spectrum).estimates.map(estimate => Reading(estimate, dwell))
 }
 
 test "the same paint has the same strength however long the probe stays" {
   dwell = each(0.01, 1.0, 600.0)
   spectrum = noiseless(means([(:lead, 1e6 * dwell)], background: 5000.0 * dwell))
-  readings = read_all(Fitter(references_for([:iron, :lead])), spectrum, dwell)
+  readings = read_all(Basis(references_for([:iron, :lead])), spectrum, dwell)
   expect readings is [:undetected, :strength(rate)] and (rate - 1e6).abs() < 1000.0
 }
 
 // A thousand chances at one in 700 would give six false detections about once in 300 tries.
 test "absent elements are rarely detected, even under lead, and a faint one is" {
   set_time_limit(120s)
-  fitter = Fitter(references_for(Element.all))
+  basis = Basis(references_for(Element.all))
   spot = means([(:copper, 1000.0), (:lead, 200_000.0)], background: each(0.0, 2.0, 500.0))
   var rng = random.new(2), false_detections = 0
   for _ in 0..333 {
     [iron, copper, mercury, arsenic, _] =
-      read_all(fitter, noisy(edit rng, spot), 1.0) else panic("there are five elements")
+      read_all(basis, noisy(edit rng, spot), 1.0) else panic("there are five elements")
     expect copper is :strength(_)
     false_detections += [iron, mercury, arsenic].count(reading => reading is not :undetected)
   }
@@ -97,9 +98,9 @@ test "a faint element is detected however finely the detector divides its peaks"
   lead = means([(:lead, 1.0 / F64(split))]).flat_map(mean => List.filled(split, mean))
   var references = References(), rng = random.new(6)
   references.add(Reference { name: "lead", spectrum: noiseless(lead.map(mean => 1e9 * mean)) })
-  fitter = Fitter(references)
+  basis = Basis(references)
   for _ in 0..50 {
-    expect read_all(fitter, noisy(edit rng, lead.map(mean => 60.0 * mean)), 1.0) is [:strength(_)]
+    expect read_all(basis, noisy(edit rng, lead.map(mean => 60.0 * mean)), 1.0) is [:strength(_)]
   }
 }
 
@@ -114,7 +115,7 @@ test "in drawn faint spots, stray counts rarely pass for an absent element" {
       truth =
         lab.shapes.map(_ => if rng.chance(0.7) { 0.0 } else { draw_scale(edit rng, 3.0, 1e3) })
       background = lab.draw_background(edit rng, draw_scale(edit rng, 0.001, 3.0))
-      for i, reading in read_all(lab.fitter, noisy(edit rng, lab.means(truth, background)), 1.0) {
+      for i, reading in read_all(lab.basis, noisy(edit rng, lab.means(truth, background)), 1.0) {
         if truth[i] == 0.0 { absent += 1 }
         if truth[i] == 0.0 and reading is :strength(_) { false_detections += 1 }
       }

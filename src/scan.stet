@@ -1,6 +1,7 @@
 // One scan in progress: it turns spectra into the lines of a map.
+import ./basis { Basis }
 import ./drift { Drift }
-import ./fit { Fitter }
+import ./fit { Fit }
 import ./gain { choose_gain }
 import ./grid { Grid }
 import ./quality { Quality }
@@ -17,21 +18,21 @@ pub type Cell { readings: List<Reading>, gain: F64, quality: Quality }
 pub type Scan {
   names: List<Text>,
   tares: List<Tare>,
-  fitter: Fitter,
+  basis: Basis,
   pub readonly drift: Drift,
   last_good_gain: F64 = 1.0,
   pub readonly rows: RowBuilder<Cell>,
 }
-  claim @drift.allows(@last_good_gain), @tares.size == @fitter.shapes.size
+  claim @drift.allows(@last_good_gain), @tares.size == @basis.shapes.size
 
 pub fn Scan.new(references: References, grid: Grid, drift: Drift) -> Scan {
-  claim succeeds == (Fitter(references) succeeds)
+  claim succeeds == (Basis(references) succeeds)
   claim if succeeds { result.is_for(references) and result.is_new(grid) }
 
   Scan {
     names: references.all.map(reference => reference.name),
     tares: references.all.map(reference => reference.tare),
-    fitter: Fitter(references),
+    basis: Basis(references),
     drift,
     rows: RowBuilder.new<Cell>(grid),
   }
@@ -43,8 +44,8 @@ pub spec fn Scan.is_for(self, references: References) -> Bool {
     and every i, name in @names { name == references.all[i].name }
     and @tares.size == references.all.size
     and every i, tare in @tares { identical(tare, references.all[i].tare) }
-    and Fitter(references) returns fitter
-    and identical(@fitter, fitter)
+    and Basis(references) returns basis
+    and identical(@basis, basis)
 }
 
 pub spec fn Scan.is_new(self, grid: Grid) -> Bool {
@@ -58,11 +59,11 @@ pub fn Scan.record(edit self, spot: Spot) {
   }
 
   claim if fails { identical(self, old self) }
-  claim @names == old @names, identical(@fitter, old @fitter), identical(@drift, old @drift)
+  claim @names == old @names, identical(@basis, old @basis), identical(@drift, old @drift)
   claim identical(@tares, old @tares)
 
-  gain = choose_gain(@fitter, @drift, spot.spectrum, @last_good_gain)
-  fit = @fitter.fit_at(spot.spectrum, gain, @drift.cut)
+  gain = choose_gain(@basis, @drift, spot.spectrum, @last_good_gain)
+  fit = Fit.at_gain(@basis, spot.spectrum, gain, @drift.cut)
   readings =
     List.filled_by(fit.estimates.size, i => Reading(fit.estimates[i], spot.dwell, @tares[i]))
   mark = quality.judge(spot.spectrum, fit.expected, fit.background)
@@ -71,8 +72,7 @@ pub fn Scan.record(edit self, spot: Spot) {
 }
 
 pub spec fn Scan.accepts(self, spot: Spot) -> Bool {
-  spot.spectrum.size == @fitter.channels
-    and @rows.next_spot <= spot.number < @rows.grid.spot_count()
+  spot.spectrum.size == @basis.channels and @rows.next_spot <= spot.number < @rows.grid.spot_count()
 }
 
 // Whether this scan has the cells of an earlier one, and just this spot's besides. Earlier spots
@@ -81,9 +81,9 @@ pub spec fn Scan.adds(self, earlier: Scan, spot: Spot) -> Bool {
   @rows.grid == earlier.rows.grid
     and @rows.next_spot == spot.number + 1
     and @rows.recorded.get(spot.number) is some(cell)
-    and cell.is_from(spot, @fitter, @drift, @tares)
+    and cell.is_from(spot, @basis, @drift, @tares)
     and @drift.allows(cell.gain)
-    and choose_gain(@fitter, @drift, spot.spectrum, earlier.last_good_gain) returns gain
+    and choose_gain(@basis, @drift, spot.spectrum, earlier.last_good_gain) returns gain
     and identical(cell.gain, gain)
     and identical(
       @last_good_gain,
@@ -92,8 +92,8 @@ pub spec fn Scan.adds(self, earlier: Scan, spot: Spot) -> Bool {
     and identical(@rows.recorded, earlier.rows.recorded.with_entry(spot.number, cell))
 }
 
-spec fn Cell.is_from(self, spot: Spot, fitter: Fitter, drift: Drift, tares: [Tare]) -> Bool {
-  fitter.fit_at(spot.spectrum, @gain, drift.cut) returns fit
+spec fn Cell.is_from(self, spot: Spot, basis: Basis, drift: Drift, tares: [Tare]) -> Bool {
+  Fit.at_gain(basis, spot.spectrum, @gain, drift.cut) returns fit
     and @readings.size == fit.estimates.size
     and tares.size == fit.estimates.size
     and every i, estimate in fit.estimates {

@@ -1,9 +1,9 @@
 // Scores how well a gain explains a spot, and climbs from a rough gain to the best one near it.
 import math
+import ./basis { Basis }
 import ./blend { Blend, WeightedSpot }
 import ./drift { Drift }
 import ./equations { Equations }
-import ./fit { Fitter }
 import ./stretch { stretch }
 import ./vectors { subtract }
 
@@ -20,19 +20,19 @@ const max_steps = 8
 const optimism = 4.0
 
 // A spot that's ready for trials. All of them weigh its channels alike, so their scores compare.
-pub type Subject { fitter: read Fitter, pub readonly drift: Drift, pub readonly spot: WeightedSpot }
+pub type Subject { basis: read Basis, pub readonly drift: Drift, pub readonly spot: WeightedSpot }
 
-pub fn Subject.new(fitter: Fitter, drift: Drift, counts: [F64]) -> Subject {
+pub fn Subject.new(basis: Basis, drift: Drift, counts: [F64]) -> Subject {
   claim identical(result.drift, drift)
 
   // No fit has predicted the noise yet. A channel's neighbors say if it just came out low.
-  reach = fitter.narrowest_peak.ceil_div(2)
+  reach = basis.narrowest_peak.ceil_div(2)
   variances = List.filled_by(counts.size, i => {
     near = counts[max(i - reach, 0)..min(i + reach + 1, counts.size)]
     max(counts[i], math.sum(near) / F64(near.size))
   })
 
-  Subject { fitter, drift, spot: WeightedSpot(counts, variances, fitter.supple) }
+  Subject { basis, drift, spot: WeightedSpot(counts, variances, basis.supple) }
 }
 
 // The score is how far the elements lower chi-square, less their price. `step` is the change of
@@ -61,7 +61,7 @@ pub fn Subject.try_gain(self, gain: F64) -> Trial {
   proved require @drift.allows(gain)
   claim identical(result.gain, gain)
 
-  Blend { columns, equations, amounts } = Blend(@spot, @fitter.shapes_at(gain, @drift.cut))
+  Blend { columns, equations, amounts } = Blend(@spot, @basis.shapes_at(gain, @drift.cut))
   faintest_first = List
     .filled_by(columns.size, i => i)
     .filter(i => amounts[i] > 0.0)
@@ -84,9 +84,9 @@ pub fn Subject.try_gain(self, gain: F64) -> Trial {
 // Returns how fast a blend's weighted counts change with the gain.
 fn Subject.slope(self, gain: F64, elements: [Int], amounts: [F64]) -> List<F64> {
   nudge = 1e-7
-  var blend = List.filled(@fitter.channels, 0.0)
+  var blend = List.filled(@basis.channels, 0.0)
   for i in elements {
-    subtract(edit blend, -amounts[i] / (2.0 * nudge), @fitter.shapes[i])
+    subtract(edit blend, -amounts[i] / (2.0 * nudge), @basis.shapes[i])
   }
 
   var slope = stretch(blend, gain + nudge, @drift.cut)

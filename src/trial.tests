@@ -3,30 +3,30 @@ import ./detector { noiseless, noisy }
 import ./fresco { bright, painted, palette }
 
 fn climbed(
-  fitter: Fitter,
+  basis: Basis,
   spectrum: [u32],
   from: F64,
   drift: Drift = Drift { percent: 2.0 },
 ) -> Trial {
-  subject = Subject(fitter, drift, spectrum.map(count => F64(count)))
+  subject = Subject(basis, drift, spectrum.map(count => F64(count)))
   subject.climb(subject.try_gain(from), goal: 0.0)
 }
 
 test "a climb from half a peak away ends within a hundredth of a channel" {
   gain = each(0.9871, 1.0, 1.0123)
   spot = noiseless(painted(each(bright, [(:gold, 1e9)]), gain))
-  top = climbed(Fitter(palette()), spot, from: gain + each(-0.007, 0.007))
+  top = climbed(Basis(palette()), spot, from: gain + each(-0.007, 0.007))
   expect (top.gain - gain).abs() * 600.0 < 0.01
 }
 
 test "a climb stops at the limit" {
   spot = noiseless(painted(bright, 1.01))
-  expect climbed(Fitter(palette()), spot, from: 1.0, Drift { percent: 0.5 }).gain == 1.005
+  expect climbed(Basis(palette()), spot, from: 1.0, Drift { percent: 0.5 }).gain == 1.005
 }
 
 test "noise seldom scores or moves the gain" {
-  (fitter, bare) = (Fitter(palette()), painted([], 1.0, background: each(0.0, 0.2, 20.0, 2000.0)))
+  (basis, bare) = (Basis(palette()), painted([], 1.0, background: each(0.0, 0.2, 20.0, 2000.0)))
   var rng = random.new(1)
-  tops = List.filled_by(50, _ => climbed(fitter, noisy(edit rng, bare), from: 1.01))
+  tops = List.filled_by(50, _ => climbed(basis, noisy(edit rng, bare), from: 1.01))
   expect tops.count(top => top != Trial { gain: 1.01, elements: [], score: 0.0 }) <= 3
 }
