@@ -1,6 +1,7 @@
 // Decides whether a stretch of a reference is a peak, by comparing it with the channels beside it.
 // Those are its flanks, and each is half as wide as the stretch.
 import math
+import ./tube_hump { could_be_hump }
 
 // Rounding a smooth curve to whole counts can leave bumps of nearly this height.
 const min_height = 2.0
@@ -24,20 +25,13 @@ pub type Peak {
 
 pub fn Peak.background(self, channel: Int) -> F64 { @baseline.at(F64(channel)) }
 
-// A tube's hump would pass for a peak that was any wider.
-pub fn max_width(channels: Size) -> Size { channels / 5 + 8 }
-
-// At a low voltage, the hump may span as few channels as this, counting from `start`. It still
-// reaches to twice that energy.
-pub fn shortest_hump(channels: Size, start: Int) -> Int { max(channels / 8 + 16, start) }
-
 // `noise` is the variance of a channel for each count in it.
 pub fn Peak.between(counts: [F64], start: Int, end: Int, noise: F64) -> Peak? {
   // At either end of the spectrum a flank is cut short, and a wide peak is too like a slope.
   width = end - start
   room = min(start, counts.size - end)
-  if width > min(max_width(counts.size), counts.size / 32 + 4 * (room + 1)) { return none }
-  if width >= shortest_hump(counts.size, start) { return none }
+  if width > counts.size / 32 + 4 * (room + 1) { return none }
+  if could_be_hump(counts.size, start, end) { return none }
 
   // If only one flank is left, it stands for both.
   reach = max(width.ceil_div(2), 2)

@@ -1,3 +1,4 @@
+import math
 import random
 import ./detector { noiseless, noisy, references_of }
 import ./drift { Drift }
