@@ -1,5 +1,5 @@
 // The background is the smooth curve that a spectrum's peaks stand on. It's modelled as a cubic
-// spline: a sum of overlapping humps, each of which spans four of its pieces.
+// spline: a sum of overlapping B-splines, each of which spans four of its pieces.
 import math
 import ./cholesky { Cholesky }
 import ./vectors { multiply, subtract }
@@ -18,29 +18,29 @@ pub table Flex | share: F64 | fewest_widths: F64 {
   supple       | 0.125      | 0.9
 }
 
+// However narrow the peaks are, no piece is much shorter than either of these allows.
 const min_piece_channels = 8.0
 const max_pieces = 128.0
 
-// A cubic B-spline, which is zero outside its channels.
-type Hump { start: Int, heights: List<F64> }
+// A smooth cubic curve that is zero outside its channels.
+type BSpline { start: Int, heights: List<F64> }
 
-fn Hump.end(self) -> Int { @start + @heights.size }
+fn BSpline.end(self) -> Int { @start + @heights.size }
 
-pub type Background { channels: Size, humps: List<Hump> }
+pub type Background { channels: Size, splines: List<BSpline> }
 
-// Both lists have a width for each channel: that of the detector's own peaks, and that of the
-// references' peaks there. The background mustn't follow either.
-pub fn Background.new(detector_widths: [F64], peak_widths: [F64], flex: Flex) -> Background {
-  require detector_widths.size == peak_widths.size
+// Both lists have a width for each channel, as in `Widths`. The background mustn't follow either.
+pub fn Background.new(detector_widths: [F64], covering_widths: [F64], flex: Flex) -> Background {
+  require detector_widths.size == covering_widths.size
 
-  channels = peak_widths.size
+  channels = covering_widths.size
 
-  // The outer humps need three more knots at each end. Any would give the same curves.
+  // The outer B-splines need three more knots at each end. Any would give the same curves.
   end = F64(channels)
   var knots: List<F64> = [end + 3.0, end + 2.0, end + 1.0, end], knot = end
   while knot > 0.0 {
     // Each stretch takes the knots of its own width, so a wide peak moves no distant ones.
-    own = knots_for(detector_widths, peak_widths[knot.to_int_clamped(0, channels - 1)], flex)
+    own = knots_for(detector_widths, covering_widths[knot.to_int_clamped(0, channels - 1)], flex)
     nearest = own.find_min_by(other => (other - knot).abs()) else panic("the ends are knots")
     knot = own[min(nearest + 1, own.size - 1)]
     knots.push(knot)
@@ -48,8 +48,8 @@ pub fn Background.new(detector_widths: [F64], peak_widths: [F64], flex: Flex) ->
 
   knots.extend([-1.0, -2.0, -3.0])
   knots.reverse()
-  humps = List.filled_by(knots.size - 4, i => hump_on(knots[i..i + 5], channels))
-  Background { channels, humps }
+  splines = List.filled_by(knots.size - 4, i => spline_on(knots[i..i + 5], channels))
+  Background { channels, splines }
 }
 
 // Returns where the pieces meet under peaks of one width, from the spectrum's end down to 0.
@@ -76,8 +76,8 @@ fn knots_for(detector_widths: [F64], peak_width: F64, flex: Flex) -> List<F64> {
   knots
 }
 
-// Returns the hump that spans five knots, by Cox and de Boor's formula.
-fn hump_on(knots: [F64], channels: Size) -> Hump {
+// Returns the B-spline that spans five knots, by Cox and de Boor's formula.
+fn spline_on(knots: [F64], channels: Size) -> BSpline {
   start = knots[0].floor().to_int_clamped(0, channels)
   end = knots[4].ceil().to_int_clamped(0, channels)
   heights = List.filled_by(end - start, offset => {
@@ -98,24 +98,24 @@ fn hump_on(knots: [F64], channels: Size) -> Hump {
     parts[0]
   })
 
-  Hump { start, heights }
+  BSpline { start, heights }
 }
 
 // Takes the background out of spectra whose channels have been multiplied by the same scales.
-pub type Remover { humps: List<Hump>, overlaps: Cholesky }
+pub type Remover { splines: List<BSpline>, overlaps: Cholesky }
 
 pub fn Background.remover(self, scales: [F64]) -> Remover {
   require scales.size == @channels
 
-  humps = @humps.map(hump => {
-    Hump { ..hump, heights: multiply(hump.heights, scales[hump.start..hump.end()]) }
+  splines = @splines.map(spline => {
+    BSpline { ..spline, heights: multiply(spline.heights, scales[spline.start..spline.end()]) }
   })
 
-  overlaps = cholesky.stabilize(humps.map(a => humps.map(b => overlap(a, b))))
-  Remover { humps, overlaps: Cholesky(overlaps) }
+  overlaps = cholesky.stabilize(splines.map(a => splines.map(b => overlap(a, b))))
+  Remover { splines, overlaps: Cholesky(overlaps) }
 }
 
-fn overlap(a: Hump, b: Hump) -> F64 {
+fn overlap(a: BSpline, b: BSpline) -> F64 {
   start = max(a.start, b.start)
   end = min(a.end(), b.end())
   if start >= end { return 0.0 }
@@ -125,10 +125,10 @@ fn overlap(a: Hump, b: Hump) -> F64 {
 // Subtracts the curve that is nearest by least squares. That takes a little off each peak too,
 // which cancels out when the references get the same treatment as the spectrum.
 pub simd fn Remover.remove(self, take values: List<F64>) -> List<F64> {
-  targets = @humps.map(hump => math.dot(hump.heights, values[hump.start..hump.end()]))
+  targets = @splines.map(spline => math.dot(spline.heights, values[spline.start..spline.end()]))
   for i, amount in @overlaps.solve(targets) {
-    hump = @humps[i]
-    subtract(edit values[hump.start..hump.end()], amount, hump.heights)
+    spline = @splines[i]
+    subtract(edit values[spline.start..spline.end()], amount, spline.heights)
   }
 
   values

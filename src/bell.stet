@@ -6,7 +6,7 @@ import ./runs { Crest, runs_where }
 import ./vectors { multiply, subtract }
 
 // Peaks are parted by the channels below this share of the reference's highest.
-const min_height = 0.05
+const parting_share = 0.05
 
 // Below this share of its own height, a peak's sides may run into a tail or a neighbor.
 const crest_share = 0.25
@@ -28,7 +28,7 @@ pub data Bell { center: F64, width: F64, doubt: F64 }
 // Returns the surest peaks in counts that have no background, starting with the very surest. Of
 // peaks that run together, only the tallest is measured.
 pub fn find(counts: [F64]) -> List<Bell> {
-  foot = min_height * (counts.max() else panic("a spectrum has channels"))
+  foot = parting_share * (counts.max() else panic("a spectrum has channels"))
   var bells = runs_where(counts.size, i => counts[i] > foot)
     .filter_map(run => Bell.fit(counts[run.start..run.end], run.start))
   bells.sort_by(bell => bell.doubt)

@@ -14,7 +14,7 @@ const min_share_of_best = 0.1
 
 // A reference's channels are used if they reach this share of its highest. If very many do, the
 // highest of them are enough to place it.
-const min_height = 0.02
+const min_share_used = 0.02
 const max_channels_used = 512
 
 // `matched` is about how far the reference lowers chi-square. It does nearly as well at any gain
@@ -48,7 +48,7 @@ fn slide(shape: [F64], subject: Subject, gains: [F64]) -> List<F64> {
   highest = shape.max() else panic("a spectrum has channels")
   tall = List
     .filled_by(shape.size, i => i)
-    .filter(i => shape[i] >= min_height * highest)
+    .filter(i => shape[i] >= min_share_used * highest)
     .sorted_by(i => -shape[i])
   pulls = multiply(subject.spot.residue, subject.spot.scales)
   weights = multiply(subject.spot.scales, subject.spot.scales)

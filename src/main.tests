@@ -12,8 +12,8 @@ fn spot(number: Int, coats: Int) -> Text {
 
 // Lead's two peaks, with 800 counts between them, on a flat background.
 fn two_peaks(background: Int) -> Text {
-  peaks = [0, 0, 100, 200, 100, 0, 0, 0, 0, 100, 200, 100, 0, 0, 0, 0]
-  peaks.map(count => "{count + background}").join(" ")
+  counts = [0, 0, 100, 200, 100, 0, 0, 0, 0, 100, 200, 100, 0, 0, 0, 0]
+  counts.map(count => "{count + background}").join(" ")
 }
 
 fn one_channel(count: Int) -> Text { "0 0 0 0 {count}{" 0".repeat(11)}" }

@@ -20,12 +20,12 @@ pub fn solve(equations: Equations) -> List<F64> {
 // Returns the unknown at zero whose rise would help the most, or none if none would help.
 fn most_helpful(equations: Equations, x: [F64]) -> Int? {
   Equations { gram, target } = equations
-  gains = List.filled_by(x.size, i => {
+  benefits = List.filled_by(x.size, i => {
     if x[i] > 0.0 { 0.0 } else { (target[i] - math.dot(gram[i], x)) / gram[i][i].sqrt() }
   })
 
-  best = try gains.find_max_by(gain => gain)
-  if gains[best] > 0.0 { best } else { none }
+  best = try benefits.find_max_by(benefit => benefit)
+  if benefits[best] > 0.0 { best } else { none }
 }
 
 // Frees one more unknown, and moves toward the best fit of those that are free. An unknown that

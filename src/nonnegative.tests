@@ -27,7 +27,7 @@ test "no unknown is negative, and no change to one would fit better" (a: [[u8; 6
   for i, value in x {
     slope = math.dot(gram[i], x) - target[i]
     expect value >= 0.0
-    expect slope > -0.02  // The gain from a smaller slope is lost in rounding.
+    expect slope > -0.02  // The benefit of a smaller slope is lost in rounding.
     if value > 0.0 { expect slope < 1e-6 }
   }
 }

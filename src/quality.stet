@@ -46,8 +46,9 @@ pub fn judge(spectrum: Spectrum, expected: [F64], background: [F64]) -> Quality 
 // looking significant, even where the fit strays below zero. A NaN counts as far off.
 fn is_far_off(seen: F64, expected: F64, background: F64) -> Bool {
   larger = max(max(seen, expected.abs()), 1.0)
-  peaks = max(larger - max(background, 0.0), 0.0)
-  not (seen - expected).abs() <= allowed_deviations * larger.sqrt() + allowed_share * peaks
+  above_background = max(larger - max(background, 0.0), 0.0)
+  not (seen - expected).abs()
+    <= allowed_deviations * larger.sqrt() + allowed_share * above_background
 }
 
 // Entry i is the sum of the first i values.
@@ -82,8 +83,8 @@ spec fn is_run_explained(
   expected_total = total_before(expected, end) - total_before(expected, end - width)
   background_total = total_before(background, end) - total_before(background, end - width)
   larger = max(max(seen_total, expected_total.abs()), 1.0)
-  peaks = max(larger - max(background_total, 0.0), 0.0)
-  (seen_total - expected_total).abs() <= 5.0 * larger.sqrt() + 0.05 * peaks
+  above_background = max(larger - max(background_total, 0.0), 0.0)
+  (seen_total - expected_total).abs() <= 5.0 * larger.sqrt() + 0.05 * above_background
 }
 
 spec fn total_before(values: [F64], end: Int) -> F64 {

@@ -69,8 +69,8 @@ fn worst_run(spectrum: Spectrum, expected: [F64], background: [F64]) -> F64 {
       seen = F64(spectrum[start..start + width].sum(count => Int(count)))
       fitted = math.sum(expected[start..start + width])
       larger = max(1.0, max(seen, fitted.abs()))
-      peaks = (larger - math.sum(background[start..start + width])).clamp(0.0, larger)
-      worst = max(worst, (seen - fitted).abs() - 5.0 * larger.sqrt() - peaks / 20.0)
+      above_background = (larger - math.sum(background[start..start + width])).clamp(0.0, larger)
+      worst = max(worst, (seen - fitted).abs() - 5.0 * larger.sqrt() - above_background / 20.0)
     }
   }
 

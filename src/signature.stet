@@ -31,8 +31,8 @@ pub fn isolate(reference: Spectrum) -> List<F64> {
   var background = reference.map(count => F64(count))
   noise = measure_noise(background)
   for _ in 0..passes { remove_peaks(edit background, noise) }
-  peaks = List.filled_by(reference.size, i => F64(reference[i]) - background[i])
-  tails.redraw(peaks, deviations: background.map(count => (noise * max(count, 1.0)).sqrt()))
+  signature = List.filled_by(reference.size, i => F64(reference[i]) - background[i])
+  tails.redraw(signature, deviations: background.map(count => (noise * max(count, 1.0)).sqrt()))
 }
 
 // Returns a channel's variance for each count in it. That's 1 for counting noise, but a reference
