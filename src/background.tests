@@ -1,11 +1,12 @@
 import random
 import ./basis { Basis }
-import ./detector { noiseless }
 import ./fit { Fit }
-import ./labs { draw_reference, draw_resolution, draw_scale }
 import ./references { Reference, References }
 import ./report { Report }
-import ./tube { Resolution, Sample, add, clean_references, hump, lone_peak, silicon }
+import ./simulated/counting { noiseless }
+import ./simulated/curves { add, bell_curve }
+import ./simulated/labs { draw_reference, draw_resolution, draw_scale }
+import ./simulated/tube { Resolution, Sample, clean_references, hump, lone_peak, silicon }
 
 const plaster: List<Sample> = [:sulfur, :potassium, :calcium, :iron]
 const pigments: List<Sample> = [:copper, :lead, :strontium, :tin]
@@ -35,7 +36,7 @@ test "an X-ray tube's broad hill is removed" {
 }
 
 test "a peak is left the same with a background as without one" {
-  peak = curve(2048, x => 1000.0 * (-((x - 0.4) * 200.0).powi(2)).exp())
+  peak = bell_curve(2048, center: 819.7, width: 17.05, height: 1000.0)
   alone = remove(peak)
   raised = remove(peak.map(value => value + 5000.0))
   expect alone.max() is some(top) and top > 700.0

@@ -1,5 +1,6 @@
-import ./detector { means, noiseless, references_for }
 import ./references { Reference }
+import ./simulated/counting { noiseless }
+import ./simulated/detector { means, references_for }
 
 expect Basis(References()) fails :no_references
 

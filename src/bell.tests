@@ -1,6 +1,6 @@
 import random
-import ./detector { noisy }
-import ./tube { Sample, lone_peak, silicon }
+import ./simulated/counting { noisy }
+import ./simulated/tube { Sample, lone_peak, silicon }
 
 const channels_per_kev = 51.2
 

@@ -1,12 +1,12 @@
 // Whole scans on a drifting detector, judged by the lines that they send.
 import math
 import random
-import ./detector { noisy }
-import ./fresco { Pigment, bright, painted, palette }
 import ./grid { Grid }
-import ./labs { draw_scale }
 import ./report { Report }
 import ./scan { Scan, Spot }
+import ./simulated/counting { noisy }
+import ./simulated/fresco { Pigment, bright, painted, palette }
+import ./simulated/labs { draw_scale }
 import ./spectrum { Spectrum }
 
 const widest = Drift { percent: 2.0 }

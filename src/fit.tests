@@ -1,11 +1,13 @@
 import math
 import random
-import ./detector { Element, means, noiseless, noisy, references_for, references_of }
-import ./fresco { Pigment, painted, palette }
-import ./labs { draw_lab, draw_scale }
-import ./quality
+import ./quality { judge }
 import ./references { Reference, References }
-import ./tube { Sample, add, hump, with_total }
+import ./simulated/counting { noiseless, noisy, noisy_or_not }
+import ./simulated/curves { add, with_total }
+import ./simulated/detector { Element, means, references_for, references_of }
+import ./simulated/fresco { Pigment, painted, palette }
+import ./simulated/labs { draw_lab, draw_scale }
+import ./simulated/tube { Sample, hump }
 
 const mixture: List<(Element, F64)> = [(:iron, 30_000.0), (:arsenic, 5000.0), (:lead, 200_000.0)]
 const mixture_counts = [30_000.0, 0.0, 0.0, 5000.0, 200_000.0]
@@ -62,10 +64,6 @@ test "references that are half a tube's background give the true counts" {
   }
 }
 
-fn noisy_or_not(edit rng: random.Rng, means: [F64]) -> Spectrum {
-  if rng.chance(0.7) { noisy(edit rng, means) } else { noiseless(means) }
-}
-
 // Fits a spot that has a million counts of an element, and returns the share of them that's found.
 fn share_found(reference: Spectrum, shape: [F64]) -> F64 {
   fit = Fit(Basis(references_of([reference])), noiseless(shape.map(share => 1e6 * share + 100.0)))
@@ -86,7 +84,7 @@ test "on drawn tubes, measured references split a spot into its true pigment and
     fit = Fit(basis, spot)
     expect (fit.estimates[0].counts - 2e4).abs() < 1000.0
     expect (math.sum(fit.background) - 50.0 * F64(spot.size)).abs() < 1000.0
-    expect quality.judge(spot, fit.expected, fit.background) == :good
+    expect judge(spot, fit.expected, fit.background) == :good
   }
 }
 
@@ -156,7 +154,7 @@ test "drawn blends are found to within their standard errors, and their spots ar
     level = if rng.chance(0.1) { 0.0 } else { draw_scale(edit rng, 0.1, F64(lab.channels).powi(2)) }
     spectrum = noisy(edit rng, lab.means(truth, lab.draw_background(edit rng, level)))
     fit = Fit(lab.basis, spectrum)
-    expect quality.judge(spectrum, fit.expected, fit.background) == :good
+    expect judge(spectrum, fit.expected, fit.background) == :good
 
     for i, Estimate { counts, error } in fit.estimates {
       miss = (counts - truth[i]) / error
@@ -333,7 +331,7 @@ test "at its true gain, a very bright spot has its true counts and no others" {
   (gain, cut) = (each(0.98, 1.001, 1.015), each(0, 50))
   spot = noiseless(painted([(:lead, 1e8)], gain)[cut..])
   fit = Fit.at_gain(Basis(palette(cut)), spot, gain, cut)
-  expect quality.judge(spot, fit.expected, fit.background) == :good
+  expect judge(spot, fit.expected, fit.background) == :good
   for i, Estimate { counts, error } in fit.estimates {
     expect (counts - if Pigment.all[i] is :lead { 1e8 } else { 0.0 }).abs() < error
   }

@@ -1,10 +1,11 @@
 import random
-import ./detector { noiseless, noisy, references_of }
 import ./fit { Fit }
-import ./fresco { Pigment, painted, palette }
 import ./reading { Reading }
+import ./simulated/counting { noiseless, noisy }
+import ./simulated/curves { bell_curve, deviations_per_width, with_total }
+import ./simulated/detector { references_of }
+import ./simulated/fresco { Pigment, painted, palette }
 import ./stretch { Cut }
-import ./tube { with_total }
 
 fn scored(gain: F64, score: F64, element: Int = 0) -> Trial {
   Trial { gain, elements: [element], score }
@@ -66,10 +67,7 @@ test "the search doesn't turn noise into an element whose only line is beside a 
 }
 
 fn line(center: F64, counts: F64, gain: F64 = 1.0) -> List<F64> {
-  with_total(
-    counts,
-    List.filled_by(512, i => (-(((F64(i) + 0.5) / gain - center) / 3.4).powi(2) / 2.0).exp()),
-  )
+  with_total(counts, bell_curve(512, gain * center, gain * 3.4 * deviations_per_width, height: 1.0))
 }
 
 // With a large cut, references slide partly or wholly off the spectrum.

@@ -1,12 +1,14 @@
 import math
 import random
 import ./basis { Basis }
-import ./detector { Element, means, noiseless, noisy, references_for }
 import ./fit { Fit }
-import ./labs { draw_lab, draw_reference, draw_resolution, draw_scale }
 import ./references { Reference, References }
 import ./report { Report }
-import ./tube { Sample, add, hump, lone_peak, silicon }
+import ./simulated/counting { noiseless, noisy }
+import ./simulated/curves { add, bell_curve }
+import ./simulated/detector { Element, means, references_for }
+import ./simulated/labs { draw_lab, draw_reference, draw_resolution, draw_scale }
+import ./simulated/tube { Sample, hump, lone_peak, silicon }
 
 fn judge_fit(basis: Basis, spectrum: Spectrum) -> Quality {
   fit = Fit(basis, spectrum)
@@ -44,7 +46,7 @@ test "on an empty stretch, the fit may stray as far below zero as above it" {
 
 // Noise in a peak makes the background dip a tenth of a count below zero beside it.
 test "a wide peak with no background isn't poor" {
-  peak = List.filled_by(512, channel => (-(F64(channel - 256) / 25.0).powi(2)).exp())
+  peak = bell_curve(512, center: 256.5, width: 41.63, height: 1.0)
   var references = References(), rng = random.new(1)
   references.add(Reference { name: "wide", spectrum: noiseless(peak.map(height => 1e9 * height)) })
   basis = Basis(references)

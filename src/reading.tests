@@ -1,9 +1,10 @@
 import random
 import ./basis { Basis }
-import ./detector { Element, means, noiseless, noisy, references_for }
 import ./fit { Fit }
-import ./labs { draw_lab, draw_scale }
 import ./references { Reference, References }
+import ./simulated/counting { noiseless, noisy }
+import ./simulated/detector { Element, means, references_for }
+import ./simulated/labs { draw_lab, draw_scale }
 
 expect Reading(Estimate { counts: each(0.0, 29.9, 30.0), error: 10.0 }, 0.5) == :undetected
 expect Reading(Estimate { counts: 31.0, error: 10.0 }, 0.5) == :strength(62.0)

@@ -1,11 +1,11 @@
 // Runs a scan and reads the lines that it sends, for the tests of other modules.
 import math
 import random { Rng }
-import ./detector { noisy }
 import ./drift { Drift }
 import ./grid { Grid }
 import ./references { References }
 import ./scan { Scan, Spot }
+import ./simulated/counting { noisy }
 import ./spectrum { Spectrum }
 
 // The words of a scan's one row, under each element's name, and under `gain` and `fit`.

@@ -1,10 +1,12 @@
 import math
 import random
-import ./detector { Element, means, noiseless, noisy, references_for }
-import ./fresco { painted, palette }
 import ./references { Reference }
 import ./report { Report }
-import ./tube { Sample, add, clean_references, hump, lone_peak }
+import ./simulated/counting { noiseless, noisy }
+import ./simulated/curves { add }
+import ./simulated/detector { Element, means, references_for }
+import ./simulated/fresco { painted, palette }
+import ./simulated/tube { Sample, clean_references, hump, lone_peak }
 
 fn new_scan(drift: Drift = Drift {}) -> Scan {
   Scan(references_for([:iron, :lead]), Grid { columns: 3, rows: 3, start: :left }, drift)

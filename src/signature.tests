@@ -1,10 +1,12 @@
 import math
 import random
-import ./detector { noiseless, noisy, references_of }
 import ./drift { Drift }
-import ./labs { draw_scale }
 import ./report { Report }
-import ./tube { Sample, add, hump, lone_peak, with_total }
+import ./simulated/counting { noiseless, noisy }
+import ./simulated/curves { add, bell_curve, with_total }
+import ./simulated/detector { references_of }
+import ./simulated/labs { draw_scale }
+import ./simulated/tube { Sample, hump, lone_peak }
 
 fn expect_isolated(peaks: [Int], background: fn(Int) -> Int) {
   reference = List.filled_by(peaks.size, channel => u32(peaks[channel] + background(channel)))
@@ -37,10 +39,8 @@ test "groups of clean peaks may fill most of the spectrum, with empty channels b
 
 test "a clean peak may be a tenth of the spectrum wide" {
   channels = each(16, 64, 512, 8192)
-  wide = noiseless(List.filled_by(channels, i => {
-    1e9 * 0.5.pow((20.0 * (F64(i) / F64(channels) - 0.5)).powi(2))
-  }))
-
+  (center, width) = (F64(channels + 1) / 2.0, F64(channels) / 10.0)
+  wide = noiseless(bell_curve(channels, center, width, height: 1e9))
   expect_isolated(wide.map(count => Int(count)), _ => 0)
 }
 

@@ -1,16 +1,17 @@
 import math
 import random
+import ./simulated/curves { bell_curve, deviations_per_width }
 
 // A channel adds up all that falls in it, which adds a twelfth to the peak's variance.
-fn bell(center: F64, deviation: F64) -> List<F64> {
-  width = (deviation.powi(2) + 1.0 / 12.0).sqrt()
-  List.filled_by(600, i => (-((F64(i) + 0.5 - center) / width).powi(2) / 2.0).exp() / width)
+fn peak_at(center: F64, deviation: F64) -> List<F64> {
+  spread = (deviation.powi(2) + 1.0 / 12.0).sqrt()
+  bell_curve(600, center, deviations_per_width * spread, height: 1.0 / spread)
 }
 
 test "a stretched peak is the one that the detector would have recorded" {
   (gain, cut) = (each(0.98, 0.9993, 1.0, 1.001, 1.02), each(0, 50, 8192))
-  recorded = bell((300.0 + F64(cut)) * gain - F64(cut), 3.4 * gain)
-  for channel, count in stretch(bell(300.0, 3.4), gain, cut) {
+  recorded = peak_at((300.0 + F64(cut)) * gain - F64(cut), 3.4 * gain)
+  for channel, count in stretch(peak_at(300.0, 3.4), gain, cut) {
     expect (count - recorded[channel]).abs() < 0.0001 / 3.4
   }
 }

@@ -1,6 +1,6 @@
 import random
-import ./detector { noiseless, noisy }
-import ./fresco { bright, painted, palette }
+import ./simulated/counting { noiseless, noisy }
+import ./simulated/fresco { bright, painted, palette }
 
 fn climbed(
   basis: Basis,

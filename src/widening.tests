@@ -1,9 +1,9 @@
 import random
-import ./detector { noiseless }
-import ./labs { draw_reference, draw_resolution }
 import ./references { Reference }
 import ./signature { isolate }
-import ./tube { Resolution, Sample, lone_peak, silicon }
+import ./simulated/counting { noiseless }
+import ./simulated/labs { draw_reference, draw_resolution }
+import ./simulated/tube { Resolution, Sample, lone_peak, silicon }
 import ./widths { Widths }
 
 // Returns the width that's worked out for an energy. Both are in keV.

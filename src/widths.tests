@@ -1,4 +1,5 @@
-import ./tube { add, lone_peak }
+import ./simulated/curves { add }
+import ./simulated/tube { lone_peak }
 import ./spectrum { Spectrum }
 
 fn width_of(spectrum: Spectrum) -> Size { counted_width(spectrum.map(count => F64(count))) }

@@ -1,8 +1,8 @@
 // A simulated detector of 512 channels at 30 eV each, for the tests of other modules.
 import math { tau }
-import random { Rng }
-import ./references { Reference, References }
-import ./spectrum { Spectrum }
+import ../references { Reference, References }
+import ../spectrum { Spectrum }
+import ./counting { noiseless }
 
 pub const channels = 512
 
@@ -32,25 +32,6 @@ pub fn means(paint: List<(Element, F64)>, background: F64 = 0.0) -> List<F64> {
           + total * (1.0 - element.share) * line(channel, element.second)
       })
   })
-}
-
-pub fn noiseless(means: [F64]) -> Spectrum { means.map(mean => to_count(mean)) }
-
-pub fn noisy(edit rng: Rng, means: [F64]) -> Spectrum { means.map(mean => poisson(edit rng, mean)) }
-
-fn to_count(x: F64) -> u32 { u32(x.round().to_int() else panic("a count isn't finite")) }
-
-fn poisson(edit rng: Rng, mean: F64) -> u32 {
-  if mean > 100.0 { return to_count(mean + mean.sqrt() * rng.normal()) }
-
-  threshold = (-mean).exp()
-  var count: u32 = 0, product = rng.float()
-  while product > threshold {
-    count += 1
-    product *= rng.float()
-  }
-
-  count
 }
 
 pub fn references_for(elements: [Element]) -> References {

@@ -1,8 +1,9 @@
 // A simulated X-ray tube and a detector of 2,048 channels over 40 keV, for tests of the
 // background under references and spots.
 import math
-import ./detector { noiseless }
-import ./references { Reference, References }
+import ../references { Reference, References }
+import ./counting { noiseless }
+import ./curves { with_total }
 
 const channels = 2048
 
@@ -106,10 +107,3 @@ fn spread(counts: F64, height_at: fn(F64) -> F64) -> List<F64> {
     List.filled_by(channels, i => height_at((F64(i) + 0.5) * 40.0 / F64(channels))),
   )
 }
-
-pub fn with_total(counts: F64, heights: [F64]) -> List<F64> {
-  total = math.sum(heights)
-  heights.map(height => counts * height / total)
-}
-
-pub fn add(a: [F64], b: [F64]) -> List<F64> { List.filled_by(a.size, i => a[i] + b[i]) }

@@ -1,7 +1,7 @@
 // A simulated detector of 2,048 channels over 40 keV whose gain drifts, and a fresco's elements.
 import math { tau }
-import ./detector { noiseless }
-import ./references { Reference, References }
+import ../references { Reference, References }
+import ./counting { noiseless }
 import ./tube { hump }
 
 const channels = 2048

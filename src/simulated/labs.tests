@@ -1,10 +1,11 @@
 // Draws simulated detectors, elements and walls, for tests that need to know the right answer.
 import math
 import random { Rng }
-import ./basis { Basis }
-import ./detector { noiseless, noisy }
-import ./references { Reference, References }
-import ./tube { Resolution, Sample, add, hump }
+import ../basis { Basis }
+import ../references { Reference, References }
+import ./counting { noiseless, noisy }
+import ./curves { add, bell_curve, deviations_per_width }
+import ./tube { Resolution, Sample, hump }
 
 // Each shape is one element's spectrum, and adds up to one count.
 pub data Lab { channels: Size, shapes: List<List<F64>>, basis: Basis }
@@ -15,19 +16,20 @@ pub fn draw_scale(edit rng: Rng, low: F64, high: F64) -> F64 { low * (high / low
 // Each element has up to three lines, and about a third of the lines overlap an earlier one.
 pub fn draw_lab(edit rng: Rng, channels: Size) -> Lab {
   loop {
-    width = draw_scale(edit rng, 0.3, 0.5 + F64(channels) / 100.0)
+    deviation = draw_scale(edit rng, 0.3, 0.5 + F64(channels) / 100.0)
     var shapes = List<List<F64>>(), centers = List<F64>(), references = References()
     for element in 0..rng.between(1, min(channels / 8, 10)) {
       var shape = List.filled(channels, 0.0)
       for _ in 0..rng.between(1, 3) {
         center = if rng.chance(0.3) and rng.choice(centers) is some(other) {
-          (other + width * rng.normal()).clamp(0.0, F64(channels - 1))
+          (other + deviation * rng.normal()).clamp(0.0, F64(channels - 1))
         } else {
           rng.float() * F64(channels - 1)
         }
 
         centers.push(center)
-        add_line(edit shape, center, width, height: draw_scale(edit rng, 0.1, 1.0))
+        height = draw_scale(edit rng, 0.1, 1.0)
+        shape = add(shape, line_at(channels, center, deviation, height))
       }
 
       // On the fewest channels, tails can fill the whole spectrum, and then they're a background.
@@ -48,11 +50,9 @@ pub fn draw_lab(edit rng: Rng, channels: Size) -> Lab {
 }
 
 // As in a real detector, lines are wider at higher energies: twice as wide in the last channel.
-fn add_line(edit shape: [F64], center: F64, first_width: F64, height: F64) {
-  width = first_width * (1.0 + 3.0 * center / F64(shape.size)).sqrt()
-  for channel, edit value in shape {
-    value += height * (-((F64(channel) - center) / width).powi(2) / 2.0).exp()
-  }
+fn line_at(channels: Size, center: F64, first_deviation: F64, height: F64) -> List<F64> {
+  deviation = first_deviation * (1.0 + 3.0 * center / F64(channels)).sqrt()
+  bell_curve(channels, center + 0.5, deviations_per_width * deviation, height)
 }
 
 // Returns each element's true counts. About a third of the elements are absent.
@@ -61,7 +61,7 @@ pub fn Lab.draw_blend(self, edit rng: Rng) -> List<F64> {
 }
 
 // Returns a slope with a broad hill on it, whose top is at most `level` counts a channel.
-// With no decay it's a parabola, which the basis's spline can follow exactly.
+// With no decay it's a parabola, which the fit's spline can follow exactly.
 pub fn Lab.draw_background(self, edit rng: Rng, level: F64, max_decay: F64 = 4.0) -> List<F64> {
   (first, last, hill, decay) =
     (rng.float(), rng.float(), 12.0 * rng.float(), max_decay * rng.float())
