@@ -5,11 +5,11 @@ import ./references { Reference, References }
 import ./report { Report }
 import ./simulated/counting { noiseless }
 import ./simulated/curves { add, bell_curve }
-import ./simulated/labs { draw_reference, draw_resolution, draw_scale }
-import ./simulated/tube { Resolution, Sample, clean_references, hump, lone_peak, silicon }
-
-const plaster: List<Sample> = [:sulfur, :potassium, :calcium, :iron]
-const pigments: List<Sample> = [:copper, :lead, :strontium, :tin]
+import ./simulated/detector { Detector, lone_peak, silicon, standard }
+import ./simulated/fresco { pigments, plaster }
+import ./simulated/labs { draw_detector, draw_reference, draw_scale }
+import ./simulated/sample { Sample }
+import ./simulated/tube { hump }
 
 fn remove(values: List<F64>) -> List<F64> {
   widths = List.filled(values.size, 17.0)
@@ -48,24 +48,28 @@ test "with wide peaks, bare wall doesn't read as pigment" {
   (width, counts, cutoff) =
     each((0.2, 3e5, 3.0), (0.25, 1e5, 3.0), (0.25, 3e6, 6.0), (0.35, 1e5, 4.0), (0.8, 3e4, 4.0))
   var rng = random.new(1)
-  report =
-    Report.of_noisy(edit rng, clean_references(plaster, width), hump(counts, 40.0, cutoff), 200)
+  report = Report.of_noisy(
+    edit rng,
+    Detector { width }.references(plaster),
+    hump(counts, 40.0, cutoff),
+    200,
+  )
   for sample in plaster { expect report.good_spots_with(sample.name) <= 6 }
   expect report.good_spots() >= 190
 }
 
 test "faint sulfur on the tube's edge has its true strength" {
   var rng = random.new(2)
-  spot = add(Sample.sulfur.peaks(1000.0, 0.25), hump(1e5))
-  report = Report.of_noisy(edit rng, clean_references(plaster, 0.25), spot, 200)
+  spot = add(Detector { width: 0.25 }.means(:sulfur, 1000.0), hump(1e5))
+  report = Report.of_noisy(edit rng, Detector { width: 0.25 }.references(plaster), spot, 200)
   expect report.good_spots_with("sulfur") >= 190
   expect (report.mean("sulfur") - 1000.0).abs() < 50.0
 }
 
 test "a trace of iron is found on the tube's hump" {
   var rng = random.new(3)
-  spot = add(Sample.iron.peaks(120.0), hump(1e4))
-  expect Report.of_noisy(edit rng, clean_references(plaster), spot, 200).good_spots_with("iron")
+  spot = add(standard.means(:iron, 120.0), hump(1e4))
+  expect Report.of_noisy(edit rng, standard.references(plaster), spot, 200).good_spots_with("iron")
     >= 160
 }
 
@@ -85,7 +89,7 @@ test "within the limits, no drawn tube passes for pigment, on any drawn detector
     samples = plaster.filter(_ => rng.chance(0.7))
     if samples.is_empty() { continue }
 
-    references = clean_references(samples, draw_scale(edit rng, narrowest, widest))
+    references = Detector { width: draw_scale(edit rng, narrowest, widest) }.references(samples)
     (kilovolts, cutoff) = (draw_scale(edit rng, 20.0, 50.0), draw_scale(edit rng, 3.0, 8.0))
     wall = hump(draw_scale(edit rng, brightest / 5.0, brightest), kilovolts, cutoff)
     report = Report.of_noisy(edit rng, references, wall, 20)
@@ -104,15 +108,16 @@ test "within the limits, no drawn tube passes for pigment, on any drawn detector
 test "a faint peak with no reference makes a spot poor, even on the tube's edge" {
   (width, stranger) = (each(0.156, 0.25, 0.35), each(Sample.sulfur, :potassium))
   var rng = random.new(5)
-  spot = add(stranger.peaks(1000.0, width), hump(3e4))
-  expect Report.of_noisy(edit rng, clean_references([:iron], width), spot, 20).good_spots() == 0
+  spot = add(Detector { width }.means(stranger, 1000.0), hump(3e4))
+  expect Report.of_noisy(edit rng, Detector { width }.references([:iron]), spot, 20).good_spots()
+    == 0
 }
 
 test "references for the tube's scatter give good spots and true strengths" {
-  resolution = each(Resolution { at_zero: 0.156 }, silicon)
+  detector = each(Detector { width: 0.156 }, silicon)
   samples: List<Sample> = each([:iron], [:iron, :calcium], plaster + pigments)
-  var references = resolution.references(samples)
-  var spot = add(resolution.peaks(:iron, 2000.0), hump(1e4)), rng = random.new(6)
+  var references = detector.references(samples)
+  var spot = add(detector.means(:iron, 2000.0), hump(1e4)), rng = random.new(6)
   for (name, counts, energy, width) in [("C1", 3000.0, 19.0, 1.0), ("C2", 600.0, 21.3, 1.1)] {
     references.add(Reference { name, spectrum: noiseless(lone_peak(1e8, energy, width)) })
     spot = add(spot, lone_peak(counts, energy, width))
@@ -130,9 +135,9 @@ test "adding drawn references far from the others spoils no scan, whatever their
   set_time_limit(120s)
   var rng = random.new(each(0..20))
   width = draw_scale(edit rng, 0.12, 0.35)
-  var references = clean_references(plaster[rng.below(4)..], width)
+  var references = Detector { width }.references(plaster[rng.below(4)..])
   var spot = hump(draw_scale(edit rng, 1e4, 1e5), 40.0, cutoff: draw_scale(edit rng, 3.0, 8.0))
-  spot = add(spot, Sample.iron.peaks(1e5, width))
+  spot = add(spot, Detector { width }.means(:iron, 1e5))
   var energies: List<F64> = [12.0, 17.0, 22.0, 27.0, 32.0], present: List<Text> = ["iron"]
   rng.shuffle(edit energies)
   for energy in energies {
@@ -156,10 +161,10 @@ test "adding drawn references far from the others spoils no scan, whatever their
 }
 
 test "narrow references don't get wide ones refused, even if only lesser peaks tell those apart" {
-  var references = clean_references([:lead], width: 1.0), rng = random.new(7)
+  var references = Detector { width: 1.0 }.references([:lead]), rng = random.new(7)
   references.add(Reference { name: "rival", spectrum: noiseless(lone_peak(1e8, 10.55, 1.0)) })
-  spot = add(Sample.lead.peaks(1e5, width: 1.0), hump(1e4))
-  for narrow in clean_references(plaster).all {
+  spot = add(Detector { width: 1.0 }.means(:lead, 1e5), hump(1e4))
+  for narrow in standard.references(plaster).all {
     references.add(narrow)
     expect (Report.of_noisy(edit rng, references, spot, 20).mean("lead") - 1e5).abs() < 2000.0
   }
@@ -170,7 +175,7 @@ test "where peaks widen, sulfur, potassium and calcium don't hide faint pigment"
   (sample, counts, fewest) =
     each((Sample.copper, 150.0, 400), (:lead, 200.0, 400), (:tin, 120.0, 375))
   var rng = random.new(8)
-  spot = add(silicon.peaks(sample, counts), hump(3e4))
+  spot = add(silicon.means(sample, counts), hump(3e4))
   report = Report.of_noisy(edit rng, silicon.references(plaster + pigments), spot, 500)
   expect report.numbers(sample.name).size >= fewest
 }
@@ -192,13 +197,13 @@ fn first_error(references: References) -> F64 {
 test "on any drawn detector, references far from an element hardly raise its noise limit" {
   set_time_limit(120s)
   var rng = random.new(each(0..100)), references = References()
-  resolution = draw_resolution(edit rng)
-  references.add(draw_reference(edit rng, resolution, pigments[rng.below(4)]))
+  detector = draw_detector(edit rng)
+  references.add(draw_reference(edit rng, detector, pigments[rng.below(4)]))
   alone = first_error(references)
 
-  var others = plaster[..3].map(sample => draw_reference(edit rng, resolution, sample))
+  var others = plaster[..3].map(sample => draw_reference(edit rng, detector, sample))
   for energy in [20.0, 35.0] {
-    peak = lone_peak(1e8, energy, width: draw_scale(edit rng, resolution.width_at(energy), 2.0))
+    peak = lone_peak(1e8, energy, width: draw_scale(edit rng, detector.width_at(energy), 2.0))
     others.push(Reference { name: "at{energy}", spectrum: noiseless(peak) })
   }
 
@@ -217,7 +222,7 @@ test "wherever scatter lies, narrow references don't treble its noise limit" {
   references.add(Reference { name: "scatter", spectrum: noiseless(scatter) })
   alone = first_error(references)
 
-  resolution = each(silicon, Resolution { at_zero: 0.156 })
-  for narrow in resolution.references(plaster).all { references.add(narrow) }
+  detector = each(silicon, Detector { width: 0.156 })
+  for narrow in detector.references(plaster).all { references.add(narrow) }
   expect first_error(references) < 2.75 * alone
 }

@@ -1,25 +1,24 @@
 import random
 import ./simulated/counting { noisy }
-import ./simulated/tube { Sample, lone_peak, silicon }
-
-const channels_per_kev = 51.2
+import ./simulated/detector { Detector, lone_peak, silicon, standard }
+import ./simulated/sample { Sample }
 
 fn is_within_doubt(bell: Bell, width: F64) -> Bool {
-  (bell.width / channels_per_kev / width - 1.0).abs() <= bell.doubt
+  (bell.width / standard.channels_per_kev / width - 1.0).abs() <= bell.doubt
 }
 
 test "a reference's three strongest peaks are measured, strongest first" {
-  bells = find(silicon.peaks(:lead, 1e8))
+  bells = find(silicon.means(:lead, 1e8))
   expect bells.size == 3
   for i, energy in [10.55, 12.61, 14.76] {
-    expect (bells[i].center - energy * channels_per_kev).abs() <= 0.5
+    expect (bells[i].center - silicon.place_of(energy)).abs() <= 0.5
     expect is_within_doubt(bells[i], silicon.width_at(energy)) and bells[i].doubt < 0.01
   }
 }
 
 test "a width is exact however the peak falls on the channels, even if an end cuts it in half" {
   peak = lone_peak(1e8, each(0.0, 6.4, 40.0) + 0.002 * F64(each(0..10)), width: 0.11)
-  expect (find(peak)[0].width / channels_per_kev - 0.11).abs() < 1e-6
+  expect (find(peak)[0].width / standard.channels_per_kev - 0.11).abs() < 1e-6
 }
 
 test "noise seldom puts a width off by more than its doubt" {
@@ -35,7 +34,8 @@ test "noise seldom puts a width off by more than its doubt" {
 
 test "the doubt allows for a lesser line that has merged with the peak" {
   width = each(0.12, 0.2, 0.35, 0.5)
-  expect is_within_doubt(find(each(Sample.potassium, :calcium, :iron).peaks(1e8, width))[0], width)
+  means = Detector { width }.means(each(Sample.potassium, :calcium, :iron), 1e8)
+  expect is_within_doubt(find(means)[0], width)
 }
 
 test "nothing, a spike, a shelf and a trough aren't bells" {

@@ -4,15 +4,16 @@ import ./quality { judge }
 import ./references { Reference, References }
 import ./simulated/counting { noiseless, noisy, noisy_or_not }
 import ./simulated/curves { add, with_total }
-import ./simulated/detector { Element, means, references_for, references_of }
-import ./simulated/fresco { Pigment, painted, palette }
+import ./simulated/detector { Detector, coarse, references_of, standard }
+import ./simulated/fresco { Paint, coarse_spot, drifted_spot, metals, palette, palette_references }
 import ./simulated/labs { draw_lab, draw_scale }
-import ./simulated/tube { Sample, hump }
+import ./simulated/sample { Sample, assorted }
+import ./simulated/tube { hump, hump_height }
 
-const mixture: List<(Element, F64)> = [(:iron, 30_000.0), (:arsenic, 5000.0), (:lead, 200_000.0)]
+const mixture: Paint = [(:iron, 30_000.0), (:arsenic, 5000.0), (:lead, 200_000.0)]
 const mixture_counts = [30_000.0, 0.0, 0.0, 5000.0, 200_000.0]
 
-fn full_basis() -> Basis { Basis(references_for(Element.all)) }
+fn full_basis() -> Basis { Basis(coarse.references(metals)) }
 
 type Channels = Int where 16 <= it <= 8192
 
@@ -26,7 +27,7 @@ fn expect_standard_scatter(misses: [F64]) {
 }
 
 test "overlapping elements are separated exactly" {
-  exact = means(mixture)
+  exact = coarse_spot(mixture)
   fit = Fit.with_variances(full_basis(), exact, exact)
   for i, estimate in fit.estimates { expect (estimate.counts - mixture_counts[i]).abs() < 0.01 }
 }
@@ -35,18 +36,18 @@ test "overlapping elements are separated exactly" {
 // noise to compare that with, so it's allowed a count for the rounding of its neighbors' tails.
 test "the background doesn't change the estimates" {
   background = each(0.0, 100.0, 1e6)
-  fit = Fit(full_basis(), noiseless(means(mixture, background)))
+  fit = Fit(full_basis(), noiseless(coarse_spot(mixture, background)))
   for i, Estimate { counts, error } in fit.estimates {
-    rounding = if background == 0.0 and Element.all[i] is :mercury { 1.0 } else { 0.0 }
+    rounding = if background == 0.0 and metals[i] is :mercury { 1.0 } else { 0.0 }
     expect (counts - mixture_counts[i]).abs() < error / 5.0 + rounding
   }
 }
 
 test "a reference's brightness doesn't matter" {
   var dim = References()
-  dim.add(Reference { name: "lead", spectrum: noiseless(means([(:lead, 1e6)])) })
-  references = each(dim, references_for([:lead]))
-  fit = Fit(Basis(references), noiseless(means([(:lead, 50_000.0)], background: 100.0)))
+  dim.add(Reference { name: "lead", spectrum: noiseless(coarse_spot([(:lead, 1e6)])) })
+  references = each(dim, coarse.references([:lead]))
+  fit = Fit(Basis(references), noiseless(coarse_spot([(:lead, 50_000.0)], background: 100.0)))
   expect (fit.estimates[0].counts - 50_000.0).abs() < 10.0
 }
 
@@ -54,8 +55,9 @@ test "references that are half a tube's background give the true counts" {
   set_time_limit(120s)
   paint = [(Sample.calcium, 20_000.0), (:iron, 8000.0), (:lead, 5000.0)]
   var rng = random.new(7), spot = hump(each(0.0, 30_000.0))
-  for (sample, counts) in paint { spot = add(spot, sample.peaks(counts)) }
-  measured = paint.map(((sample, _)) => noisy(edit rng, add(sample.peaks(5e5), hump(5e5))))
+  for (sample, counts) in paint { spot = add(spot, standard.means(sample, counts)) }
+  measured =
+    paint.map(((sample, _)) => noisy(edit rng, add(standard.means(sample, 5e5), hump(5e5))))
   basis = Basis(references_of(measured))
   fits = List.filled_by(200, _ => Fit(basis, noisy(edit rng, spot)))
   for i, (_, counts) in paint {
@@ -73,14 +75,15 @@ fn share_found(reference: Spectrum, shape: [F64]) -> F64 {
 // The spot's mark allows for a share of all that isn't in `fit.background`, so that's checked too.
 test "on drawn tubes, measured references split a spot into its true pigment and background" {
   set_time_limit(120s)
-  sample = each(Sample.all)
+  sample = each(assorted)
   var rng = random.new(Int(sample))
   for _ in 0..40 {
     (kilovolts, cutoff) = (draw_scale(edit rng, 22.0, 50.0), draw_scale(edit rng, 2.0, 8.0))
     counts = draw_scale(edit rng, 2e5, 1e9)
     under = hump(counts * draw_scale(edit rng, 0.01, 1.0), kilovolts, cutoff)
-    basis = Basis(references_of([noisy_or_not(edit rng, add(sample.peaks(counts), under))]))
-    spot = noiseless(sample.peaks(2e4).map(mean => mean + 50.0))
+    basis =
+      Basis(references_of([noisy_or_not(edit rng, add(standard.means(sample, counts), under))]))
+    spot = noiseless(standard.means(sample, 2e4).map(mean => mean + 50.0))
     fit = Fit(basis, spot)
     expect (fit.estimates[0].counts - 2e4).abs() < 1000.0
     expect (math.sum(fit.background) - 50.0 * F64(spot.size)).abs() < 1000.0
@@ -113,17 +116,17 @@ test "a flat background changes nothing, however faint the reference's peaks are
   seed: u64,
 ) {
   var rng = random.new(seed)
-  clean = noiseless(means([(:lead, draw_scale(edit rng, 20.0, 1e9))]))
+  clean = noiseless(coarse_spot([(:lead, draw_scale(edit rng, 20.0, 1e9))]))
   top = clean.max() else panic("a spectrum has channels")
   raised = clean.map(count => count + min(level, u32.max_value() - top))
-  spot = noisy(edit rng, means(mixture, background: 100.0))
+  spot = noisy(edit rng, coarse_spot(mixture, background: 100.0))
   expect Fit(Basis(references_of([raised])), spot) == Fit(Basis(references_of([clean])), spot)
 }
 
 test "a clean reference keeps its counts, even if its peaks are crowded, wide or faint" {
   var rng = random.new(8)
-  peaks = each(Sample.all).peaks(each(300.0, 1e4, 1e9))
-  reference = each(noiseless(peaks), noisy(edit rng, peaks))
+  signature = standard.means(each(assorted), each(300.0, 1e4, 1e9))
+  reference = each(noiseless(signature), noisy(edit rng, signature))
   fit = Fit(Basis(references_of([reference])), reference)
   expect (fit.estimates[0].counts / math.sum_of(reference, count => F64(count)) - 1.0).abs() < 1e-6
 }
@@ -131,12 +134,12 @@ test "a clean reference keeps its counts, even if its peaks are crowded, wide or
 test "estimates scatter around the truth by their standard errors" {
   set_time_limit(120s)
   basis = full_basis()
-  spot = means(mixture, background: each(5.0, 2000.0))
+  spot = coarse_spot(mixture, background: each(5.0, 2000.0))
   var rng = random.new(1)
   fits = List.filled_by(300, _ => Fit(basis, noisy(edit rng, spot)))
 
-  for element in [Element.iron, :arsenic, :lead] {
-    i = Int(element)
+  for element in [Sample.iron, :arsenic, :lead] {
+    i = metals.find(element) else panic("it has a reference")
     misses = fits.map(fit => (fit.estimates[i].counts - mixture_counts[i]) / fit.estimates[i].error)
     expect (math.sum(misses) / 300.0).abs() < 0.2
     expect 0.85 < (math.dot(misses, misses) / 300.0).sqrt() < 1.15
@@ -231,23 +234,16 @@ test "in faint spots too, each drawn element's standard error is the scatter of 
 }
 
 test "a large peak with no reference doesn't disturb the others" {
-  spot = means([(:iron, 30_000.0), (:copper, 500_000.0)], background: 200.0)
-  fit = Fit(Basis(references_for([:iron])), noiseless(spot))
+  spot = coarse_spot([(:iron, 30_000.0), (:copper, 500_000.0)], background: 200.0)
+  fit = Fit(Basis(coarse.references([:iron])), noiseless(spot))
   expect (fit.estimates[0].counts - 30_000.0).abs() < fit.estimates[0].error
 }
 
 // A 50 kV tube behind a filter, which cuts its background off sharply below 5 keV.
 test "a steep background doesn't pass for an element" {
-  var references = References()
-  for Reference { name, spectrum, tare: _ } in references_for(Element.all).all {
-    references.add(Reference { name, spectrum: spectrum + List.filled(1536, u32(0)) })
-  }
-
-  steep = List.filled_by(2048, channel => {
-    energy = (F64(channel) + 0.5) * 0.03
-    200.0 * max(50.0 - energy, 0.0) / energy * (-(5.0 / energy).powi(3)).exp()
-  })
-
+  references = Detector { ..coarse, channels: 2048 }.references(metals)
+  energies = Detector { ..coarse, channels: 2048, zero: 0.0 }.energies()
+  steep = energies.map(energy => 200.0 * hump_height(energy, kilovolts: 50.0, cutoff: 5.0))
   fit = Fit(Basis(references), noiseless(steep))
   for Estimate { counts, error } in fit.estimates { expect counts < error / 5.0 }
   for channel, mean in steep {
@@ -292,9 +288,9 @@ test "any references on noisy backgrounds give finite estimates that aren't nega
 
 // Empty channels beside full ones make the most rounding, and lone counts the smallest errors.
 test "no mix of empty and full channels makes an error of less than three counts" (seed: u64) {
-  var rng = random.new(seed), references = References()
+  var rng = random.new(seed)
   channels = rng.between(16, 100)
-  spectra = List.filled_by(rng.between(2, 8), _ => {
+  spectra: List<Spectrum> = List.filled_by(rng.between(2, 8), _ => {
     var spectrum = List.filled(channels, u32(0))
     for _ in 0..=rng.below(1 << rng.below(8)) {
       spectrum[rng.below(channels)] = if rng.chance(0.5) { 1 } else { u32.max_value() }
@@ -303,8 +299,7 @@ test "no mix of empty and full channels makes an error of less than three counts
     spectrum
   })
 
-  for i, spectrum in spectra[1..] { references.add(Reference { name: "E{i}", spectrum }) }
-  basis = Basis(references) catch :indistinct_references(_) { return }
+  basis = Basis(references_of(spectra[1..])) catch :indistinct_references(_) { return }
   for estimate in Fit(basis, spectra[0]).estimates { expect estimate.error >= 3.0 }
 }
 
@@ -329,11 +324,11 @@ test "drawn references that are all background are refused, with noise or withou
 
 test "at its true gain, a very bright spot has its true counts and no others" {
   (gain, cut) = (each(0.98, 1.001, 1.015), each(0, 50))
-  spot = noiseless(painted([(:lead, 1e8)], gain)[cut..])
-  fit = Fit.at_gain(Basis(palette(cut)), spot, gain, cut)
+  spot = noiseless(drifted_spot([(:lead, 1e8)], gain)[cut..])
+  fit = Fit.at_gain(Basis(palette_references(cut)), spot, gain, cut)
   expect judge(spot, fit.expected, fit.background) == :good
   for i, Estimate { counts, error } in fit.estimates {
-    expect (counts - if Pigment.all[i] is :lead { 1e8 } else { 0.0 }).abs() < error
+    expect (counts - if palette[i] is :lead { 1e8 } else { 0.0 }).abs() < error
   }
 }
 

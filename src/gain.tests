@@ -4,7 +4,7 @@ import ./reading { Reading }
 import ./simulated/counting { noiseless, noisy }
 import ./simulated/curves { bell_curve, deviations_per_width, with_total }
 import ./simulated/detector { references_of }
-import ./simulated/fresco { Pigment, painted, palette }
+import ./simulated/fresco { drifted_spot, palette, palette_references }
 import ./stretch { Cut }
 
 fn scored(gain: F64, score: F64, element: Int = 0) -> Trial {
@@ -31,11 +31,11 @@ test "of far gains that tie, the nearest to the last good one wins, even if it's
 
 test "any element's gain is found after any jump" {
   set_time_limit(120s)
-  (basis, pigment) = (Basis(palette()), each(Pigment.all[..8]))
+  (basis, pigment) = (Basis(palette_references()), each(palette))
   var rng = random.new(Int(pigment))
   for _ in 0..10 {
     (last_good, gain) = (0.98 + 0.04 * rng.float(), 0.98 + 0.04 * rng.float())
-    spot = noisy(edit rng, painted([(pigment, 2e5)], gain))
+    spot = noisy(edit rng, drifted_spot([(pigment, 2e5)], gain))
     expect (choose_gain(basis, Drift { percent: 2.0 }, spot, last_good) - gain).abs() < 0.0003
   }
 }
@@ -43,8 +43,8 @@ test "any element's gain is found after any jump" {
 test "faint gold is told from mercury by the last good gain, and bright gold by its lines" {
   (counts, last_good, expected) =
     each((100.0, 1.005, 1.015), (100.0, 0.995, 0.985), (2000.0, 0.985, 1.015))
-  spot = noiseless(painted([(:gold, counts)], 1.015, background: 2.0))
-  gain = choose_gain(Basis(palette()), Drift { percent: 2.0 }, spot, last_good)
+  spot = noiseless(drifted_spot([(:gold, counts)], 1.015, background: 2.0))
+  gain = choose_gain(Basis(palette_references()), Drift { percent: 2.0 }, spot, last_good)
   expect (gain - expected).abs() < 0.001
 }
 

@@ -3,7 +3,8 @@ import ./basis { Basis }
 import ./fit { Fit }
 import ./references { Reference, References }
 import ./simulated/counting { noiseless, noisy }
-import ./simulated/detector { Element, means, references_for }
+import ./simulated/detector { coarse }
+import ./simulated/fresco { coarse_spot, metals }
 import ./simulated/labs { draw_lab, draw_scale }
 
 expect Reading(Estimate { counts: each(0.0, 29.9, 30.0), error: 10.0 }, 0.5) == :undetected
@@ -72,16 +73,16 @@ fn read_all(basis: Basis, spectrum: List<u32>, dwell: Dwell) -> List<Reading> {
 
 test "the same paint has the same strength however long the probe stays" {
   dwell = each(0.01, 1.0, 600.0)
-  spectrum = noiseless(means([(:lead, 1e6 * dwell)], background: 5000.0 * dwell))
-  readings = read_all(Basis(references_for([:iron, :lead])), spectrum, dwell)
+  spectrum = noiseless(coarse_spot([(:lead, 1e6 * dwell)], background: 5000.0 * dwell))
+  readings = read_all(Basis(coarse.references([:iron, :lead])), spectrum, dwell)
   expect readings is [:undetected, :strength(rate)] and (rate - 1e6).abs() < 1000.0
 }
 
 // A thousand chances at one in 700 would give six false detections about once in 300 tries.
 test "absent elements are rarely detected, even under lead, and a faint one is" {
   set_time_limit(120s)
-  basis = Basis(references_for(Element.all))
-  spot = means([(:copper, 1000.0), (:lead, 200_000.0)], background: each(0.0, 2.0, 500.0))
+  basis = Basis(coarse.references(metals))
+  spot = coarse_spot([(:copper, 1000.0), (:lead, 200_000.0)], background: each(0.0, 2.0, 500.0))
   var rng = random.new(2), false_detections = 0
   for _ in 0..333 {
     [iron, copper, mercury, arsenic, _] =
@@ -96,7 +97,7 @@ test "absent elements are rarely detected, even under lead, and a faint one is" 
 // With no background, 60 counts scatter by about 8, however many channels they fall in.
 test "a faint element is detected however finely the detector divides its peaks" {
   split = each(1, 4, 16)
-  lead = means([(:lead, 1.0 / F64(split))]).flat_map(mean => List.filled(split, mean))
+  lead = coarse_spot([(:lead, 1.0 / F64(split))]).flat_map(mean => List.filled(split, mean))
   var references = References(), rng = random.new(6)
   references.add(Reference { name: "lead", spectrum: noiseless(lead.map(mean => 1e9 * mean)) })
   basis = Basis(references)

@@ -4,16 +4,16 @@ import ./references { Reference }
 import ./report { Report }
 import ./simulated/counting { noiseless, noisy }
 import ./simulated/curves { add }
-import ./simulated/detector { Element, means, references_for }
-import ./simulated/fresco { painted, palette }
-import ./simulated/tube { Sample, clean_references, hump, lone_peak }
+import ./simulated/detector { coarse, lone_peak, standard }
+import ./simulated/fresco { Paint, coarse_spot, drifted_spot, palette_references }
+import ./simulated/tube { hump }
 
 fn new_scan(drift: Drift = Drift {}) -> Scan {
-  Scan(references_for([:iron, :lead]), Grid { columns: 3, rows: 3, start: :left }, drift)
+  Scan(coarse.references([:iron, :lead]), Grid { columns: 3, rows: 3, start: :left }, drift)
 }
 
-fn spot(number: Int, dwell: Dwell, paint: List<(Element, F64)>) -> Spot {
-  Spot { number, dwell, spectrum: noiseless(means(paint, background: 100.0)) }
+fn spot(number: Int, dwell: Dwell, paint: Paint) -> Spot {
+  Spot { number, dwell, spectrum: noiseless(coarse_spot(paint, background: 100.0)) }
 }
 
 fn Scan.sent(edit self) -> Text {
@@ -54,9 +54,9 @@ test "a spot with the wrong channels stays blank, and skips nothing" {
 }
 
 // Spots of plaster that last each of `dwells` in turn. `iron` is in counts a second.
-fn plaster(count: Size, iron: F64, dwells: [F64], gain: F64) -> List<Spot> {
+fn plaster_spots(count: Size, iron: F64, dwells: [F64], gain: F64) -> List<Spot> {
   var rng = random.new(7)
-  rates = painted([(:calcium, 20_000.0), (:iron, iron)], gain)
+  rates = drifted_spot([(:calcium, 20_000.0), (:iron, iron)], gain)
   List.filled_by(count, number => {
     dwell = dwells[number % dwells.size]
     Spot { number, dwell, spectrum: noisy(edit rng, rates.map(rate => rate * dwell)) }
@@ -67,7 +67,7 @@ fn plaster(count: Size, iron: F64, dwells: [F64], gain: F64) -> List<Spot> {
 data IronRow { strengths: List<F64>, others: List<Text> }
 
 fn IronRow.new(spots: [Spot], drift: Drift, tare: Tare) -> IronRow {
-  var references = palette()
+  var references = palette_references()
   references.set_tare("iron", tare)
   var scan = Scan(references, Grid { columns: spots.size, rows: 1, start: :left }, drift)
   for next in spots { scan.record(next) }
@@ -81,7 +81,7 @@ fn IronRow.new(spots: [Spot], drift: Drift, tare: Tare) -> IronRow {
 test "a tare takes the scanner's iron off the map, and changes no other line" {
   set_time_limit(120s)
   (percent, gain) = each((0.0, 1.0), (2.0, 1.01))
-  spots = plaster(200, iron: 2300.0, dwells: [0.5, 2.0], gain: gain)
+  spots = plaster_spots(200, iron: 2300.0, dwells: [0.5, 2.0], gain: gain)
   tared = IronRow(spots, Drift { percent }, tare: 300.0)
   expect tared.strengths.size == 200
   expect (math.sum(tared.strengths) / 200.0 - 2000.0).abs() < 20.0
@@ -93,13 +93,13 @@ test "the noise in the scanner's own iron rarely passes for the wall's" {
   set_time_limit(120s)
   (percent, gain) = each((0.0, 1.0), (2.0, 1.01))
   tare = each(300.0, 30_000.0)
-  spots = plaster(400, iron: tare, dwells: [0.05, 0.5, 2.0, 30.0], gain: gain)
+  spots = plaster_spots(400, iron: tare, dwells: [0.05, 0.5, 2.0, 30.0], gain: gain)
   expect IronRow(spots, Drift { percent }, tare).strengths.size < 5
 }
 
 // The wall's 300 counts are about seven standard errors.
 test "iron that's fainter than the scanner's own is still detected" {
-  spots = plaster(50, iron: 450.0, dwells: [2.0], gain: 1.0)
+  spots = plaster_spots(50, iron: 450.0, dwells: [2.0], gain: 1.0)
   expect IronRow(spots, Drift {}, tare: 300.0).strengths.size == 50
 }
 
@@ -115,22 +115,22 @@ fn bridge(edit spectrum: [u32], first: Int, last: Int) {
 
 // Scans 20,000 counts of calcium, the wall's iron, and the scanner's 300, which are tared.
 fn scan_beside_calcium(calcium: Spectrum, iron: F64) -> Report {
-  var references = clean_references([:iron]), rng = random.new(8)
+  var references = standard.references([:iron]), rng = random.new(8)
   references.add(Reference { name: "calcium", spectrum: calcium })
   references.set_tare("iron", 300.0)
-  spot = add(add(Sample.calcium.peaks(2e4), Sample.iron.peaks(iron + 300.0)), hump(1e4))
+  spot = add(add(standard.means(:calcium, 2e4), standard.means(:iron, iron + 300.0)), hump(1e4))
   Report.of_noisy(edit rng, references, spot, 200)
 }
 
 test "the scanner's iron in another reference counts as that element's, and comes off again" {
-  calcium = noiseless(add(Sample.calcium.peaks(2e7), Sample.iron.peaks(3e5)))
+  calcium = noiseless(add(standard.means(:calcium, 2e7), standard.means(:iron, 3e5)))
   report = scan_beside_calcium(calcium, iron: 2000.0)
   expect (report.mean("iron") - 1700.0).abs() < 20.0
   expect (report.mean("calcium") - 20_300.0).abs() < 50.0
 }
 
 test "with the scanner's and the tube's lines bridged, a tare leaves just the wall's iron" {
-  own = add(Sample.calcium.peaks(2e7), Sample.iron.peaks(3e5))
+  own = add(standard.means(:calcium, 2e7), standard.means(:iron, 3e5))
   tube = add(hump(2e7), lone_peak(4e6, 20.2, width: 0.156))
   var rng = random.new(9)
   var calcium = each(noiseless(own), noisy(edit rng, add(own, tube)))
@@ -145,18 +145,18 @@ test "with the scanner's and the tube's lines bridged, a tare leaves just the wa
 }
 
 test "a scanner's line that overlaps the element's own can be subtracted, by a blank run" {
-  scanner = add(Sample.iron.peaks(3e5), hump(2e6))
+  scanner = add(standard.means(:iron, 3e5), hump(2e6))
   var rng = random.new(10)
   (blank, seen) =
-    (noisy(edit rng, scanner), noisy(edit rng, add(Sample.cobalt.peaks(2e7), scanner)))
+    (noisy(edit rng, scanner), noisy(edit rng, add(standard.means(:cobalt, 2e7), scanner)))
   var bridged = copy blank
   bridge(edit bridged, 311, 377)
   spectrum =
     List.filled_by(seen.size, i => u32(max(Int(seen[i]) - Int(blank[i]) + Int(bridged[i]), 0)))
 
-  var references = clean_references([:iron])
+  var references = standard.references([:iron])
   references.add(Reference { name: "cobalt", spectrum })
   references.set_tare("iron", 300.0)
-  spot = add(add(Sample.cobalt.peaks(2e4), Sample.iron.peaks(2300.0)), hump(1e4))
+  spot = add(add(standard.means(:cobalt, 2e4), standard.means(:iron, 2300.0)), hump(1e4))
   expect (Report.of_noisy(edit rng, references, spot, 200).mean("iron") - 2000.0).abs() < 40.0
 }

@@ -4,13 +4,15 @@ import ./drift { Drift }
 import ./report { Report }
 import ./simulated/counting { noiseless, noisy }
 import ./simulated/curves { add, bell_curve, with_total }
-import ./simulated/detector { references_of }
+import ./simulated/detector { Detector, lone_peak, references_of, standard }
 import ./simulated/labs { draw_scale }
-import ./simulated/tube { Sample, hump, lone_peak }
+import ./simulated/sample { Sample, assorted }
+import ./simulated/tube { hump }
 
-fn expect_isolated(peaks: [Int], background: fn(Int) -> Int) {
-  reference = List.filled_by(peaks.size, channel => u32(peaks[channel] + background(channel)))
-  for channel, count in isolate(reference) { expect (count - F64(peaks[channel])).abs() < 0.5 }
+fn expect_isolated(signature: [Int], background: fn(Int) -> Int) {
+  reference =
+    List.filled_by(signature.size, channel => u32(signature[channel] + background(channel)))
+  for channel, count in isolate(reference) { expect (count - F64(signature[channel])).abs() < 0.5 }
 }
 
 test "on the fewest channels, a slope or a hump is removed, even if it reaches zero" {
@@ -46,10 +48,10 @@ test "a clean peak may be a tenth of the spectrum wide" {
 
 test "a background is removed even if it's so faint that most channels are empty" {
   var rng = random.new(each(0..5))
-  peaks = noisy(edit rng, Sample.iron.peaks(2000.0)).map(count => F64(count))
-  reference = noiseless(add(peaks, noisy(edit rng, hump(600.0)).map(count => F64(count))))
+  signature = noisy(edit rng, standard.means(:iron, 2000.0)).map(count => F64(count))
+  reference = noiseless(add(signature, noisy(edit rng, hump(600.0)).map(count => F64(count))))
   expect reference.count(count => count == 0) > 1500
-  expect (math.sum(isolate(reference)) - math.sum(peaks)).abs() < 60.0
+  expect (math.sum(isolate(reference)) - math.sum(signature)).abs() < 60.0
 }
 
 test "any counts give a finite signature" (counts: [u32; 40]) {
@@ -65,19 +67,19 @@ fn expect_strength(reference: Spectrum, spot: [F64], truth: F64, tolerance: F64)
 test "at a low voltage too, a reference's background adds nothing to a strength" {
   (under, kilovolts, cutoff) =
     each((2e5, 10.0, 1.0), (2e5, 12.0, 3.0), (2e5, 16.0, 3.0), (2e4, 17.0, 1.0), (2e5, 20.0, 3.0))
-  reference = noiseless(add(Sample.iron.peaks(2e5), hump(under, kilovolts, cutoff)))
-  spot = add(Sample.iron.peaks(1e4), hump(3000.0, kilovolts, cutoff))
+  reference = noiseless(add(standard.means(:iron, 2e5), hump(under, kilovolts, cutoff)))
+  spot = add(standard.means(:iron, 1e4), hump(3000.0, kilovolts, cutoff))
   expect_strength(reference, spot, 1e4, tolerance: 0.05)
 }
 
 test "clean references keep their strengths" {
-  peaks = each(
-    Sample.iron.peaks(1e6),
-    Sample.barium.peaks(1e6),
-    Sample.barium.peaks(1e6, 0.25),
+  signature = each(
+    standard.means(:iron, 1e6),
+    standard.means(:barium, 1e6),
+    Detector { width: 0.25 }.means(:barium, 1e6),
     lone_peak(1e6, 19.0, 1.0),
   )
-  expect_strength(noiseless(peaks.map(mean => 100.0 * mean)), peaks, 1e6, tolerance: 0.001)
+  expect_strength(noiseless(signature.map(mean => 100.0 * mean)), signature, 1e6, tolerance: 0.001)
 }
 
 fn draw_hump(edit rng: random.Rng, counts: F64) -> List<F64> {
@@ -91,8 +93,8 @@ test "no drawn tube of 10 kV or more adds its background to a strength" {
   for _ in 0..40 {
     width = draw_scale(edit rng, 0.12, 0.35)
     under = draw_scale(edit rng, 2000.0, 2e5)
-    means = add(sample.peaks(2e5, width), draw_hump(edit rng, under))
-    spot = sample.peaks(1e4, width).map(mean => mean + 5.0)
+    means = add(Detector { width }.means(sample, 2e5), draw_hump(edit rng, under))
+    spot = Detector { width }.means(sample, 1e4).map(mean => mean + 5.0)
     expect_strength(noiseless(means), spot, 1e4, tolerance: 0.05)
     expect_strength(noisy(edit rng, means), spot, 1e4, tolerance: 0.05)
   }
@@ -103,7 +105,7 @@ test "a drawn hump is no part of a signature, even if it's taller than the peaks
   var rng = random.new(1)
   for _ in 0..100 {
     iron = if rng.chance(0.2) { 0.0 } else { draw_scale(edit rng, 2e5, 2e6) }
-    means = add(Sample.iron.peaks(iron), draw_hump(edit rng, 1e7))
+    means = add(standard.means(:iron, iron), draw_hump(edit rng, 1e7))
 
     // Iron's second line, with 12% of its counts, can sink into so bright a background.
     expect 0.85 * iron <= math.sum(isolate(noisy(edit rng, means))) <= 1.05 * iron
@@ -112,26 +114,29 @@ test "a drawn hump is no part of a signature, even if it's taller than the peaks
 
 test "drawn clean peaks are never taken for a hump, however wide they are or wherever they're cut" {
   set_time_limit(120s)
-  sample = each(Sample.all)
+  sample = each(assorted)
   var rng = random.new(Int(sample))
   for _ in 0..50 {
-    means = sample.peaks(draw_scale(edit rng, 1e3, 1e9), draw_scale(edit rng, 0.1, 0.8))
+    (counts, width) = (draw_scale(edit rng, 1e3, 1e9), draw_scale(edit rng, 0.1, 0.8))
+    means = Detector { width }.means(sample, counts)
     reference = noisy(edit rng, means[rng.between(0, 100)..rng.between(1200, 2048)])
     expect math.sum(isolate(reference)) == math.sum_of(reference, count => F64(count))
   }
 }
 
 // Returns a reference that has as many counts of background as its peaks have.
-fn measured(edit rng: random.Rng, peaks: [F64], tube: [F64]) -> Spectrum {
-  noisy(edit rng, add(peaks, with_total(math.sum(peaks), tube)))
+fn measured(edit rng: random.Rng, signature: [F64], tube: [F64]) -> Spectrum {
+  noisy(edit rng, add(signature, with_total(math.sum(signature), tube)))
 }
 
 test "measured references leave bright spots of iron good, and free of cobalt" {
   set_time_limit(120s)
-  spot = add(Sample.iron.peaks(5e5), hump(1e4))
+  spot = add(standard.means(:iron, 5e5), hump(1e4))
   var rng = random.new(2)
   reports = List.filled_by(20, _ => {
-    spectra = [Sample.iron, :cobalt].map(sample => measured(edit rng, sample.peaks(5e6), hump(1.0)))
+    spectra = [Sample.iron, :cobalt].map(
+      sample => measured(edit rng, standard.means(sample, 5e6), hump(1.0))
+    )
     Report.of_noisy(edit rng, references_of(spectra), spot, 10)
   })
 
@@ -154,10 +159,11 @@ test "drawn references with ten times a spot's counts explain it, and add no nei
   for _ in 0..40 {
     (width, counts) = (draw_scale(edit rng, 0.12, 0.25), draw_scale(edit rng, 1e4, 5e5))
     tube = hump(1.0, draw_scale(edit rng, 15.0, 50.0), cutoff: draw_scale(edit rng, 3.0, 5.0))
+    detector = Detector { width }
     spectra =
-      [sample, neighbor].map(own => measured(edit rng, own.peaks(10.0 * counts, width), tube))
-    spot =
-      add(sample.peaks(counts, width), with_total(counts * draw_scale(edit rng, 0.02, 0.5), tube))
+      [sample, neighbor].map(own => measured(edit rng, detector.means(own, 10.0 * counts), tube))
+    under = with_total(counts * draw_scale(edit rng, 0.02, 0.5), tube)
+    spot = add(detector.means(sample, counts), under)
     report = Report.of_noisy(edit rng, references_of(spectra), spot, 5)
     expect (report.mean("E0") / counts - 1.0).abs() < 0.03
     good += report.good_spots()
@@ -170,13 +176,13 @@ test "drawn references with ten times a spot's counts explain it, and add no nei
 
 test "a second line that only makes a shoulder isn't drawn out into a long tail" {
   var rng = random.new(each(0..20))
-  reference = measured(edit rng, Sample.calcium.peaks(5e4, width: 0.25), hump(1.0))
-  expect_strength(reference, Sample.calcium.peaks(5e3, width: 0.25), 5e3, tolerance: 0.05)
+  reference = measured(edit rng, Detector { width: 0.25 }.means(:calcium, 5e4), hump(1.0))
+  expect_strength(reference, Detector { width: 0.25 }.means(:calcium, 5e3), 5e3, tolerance: 0.05)
 }
 
 test "a detector's shelf isn't taken for a hump, nor a hump that's cut short for a shelf" {
-  peaks = each(Sample.iron, :cobalt).peaks(1e8)
-  var shelved = copy peaks, level = 0.0
+  signature = standard.means(each(Sample.iron, :cobalt), 1e8)
+  var shelved = copy signature, level = 0.0
   for channel, edit mean in reverse shelved {
     level += 0.15 * mean / F64(channel + 1)
     mean += level
@@ -184,12 +190,12 @@ test "a detector's shelf isn't taken for a hump, nor a hump that's cut short for
 
   expect (math.sum(isolate(noiseless(shelved))) / 1.15e8 - 1.0).abs() < 0.001
 
-  cut = add(peaks, hump(1e8, kilovolts: 10.0, cutoff: each(1.0, 3.0)))[100..]
+  cut = add(signature, hump(1e8, kilovolts: 10.0, cutoff: each(1.0, 3.0)))[100..]
   expect (math.sum(isolate(noiseless(cut))) / 1e8 - 1.0).abs() < 0.01
 }
 
 test "a peak in the first channels doesn't hide a hump" {
-  peaks = add(lone_peak(2e4, 0.1, width: 0.156), Sample.iron.peaks(1.8e5))
-  reference = noiseless(add(peaks, hump(2e5, kilovolts: 12.0)))
+  signature = add(lone_peak(2e4, 0.1, width: 0.156), standard.means(:iron, 1.8e5))
+  reference = noiseless(add(signature, hump(2e5, kilovolts: 12.0)))
   expect math.sum(isolate(reference)) < 2.1e5
 }

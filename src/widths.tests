@@ -1,5 +1,5 @@
 import ./simulated/curves { add }
-import ./simulated/tube { lone_peak }
+import ./simulated/detector { lone_peak }
 import ./spectrum { Spectrum }
 
 fn width_of(spectrum: Spectrum) -> Size { counted_width(spectrum.map(count => F64(count))) }

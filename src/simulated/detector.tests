@@ -1,51 +1,89 @@
-// A simulated detector of 512 channels at 30 eV each, for the tests of other modules.
-import math { tau }
+// Simulated detectors, which turn a sample's lines into peaks and references.
 import ../references { Reference, References }
 import ../spectrum { Spectrum }
 import ./counting { noiseless }
+import ./curves { add, bell_curve, deviations_per_width, with_total }
+import ./sample { Line, Sample }
 
-pub const channels = 512
-
-// Each element's two strongest lines, in keV, and the first one's share of the counts.
-// Lead's first line is only a third of a channel from arsenic's.
-pub table Element | first: F64 | second: F64 | share: F64 {
-  iron            | 6.40       | 7.06        | 0.88
-  copper          | 8.05       | 8.90        | 0.88
-  mercury         | 9.99       | 11.82       | 0.55
-  arsenic         | 10.54      | 11.73       | 0.87
-  lead            | 10.55      | 12.61       | 0.55
+pub data Detector {
+  width: F64,           // of a peak at zero energy, in keV at half height
+  widening: F64 = 0.0,  // what each keV adds to the square of that
+  channels: Size = 2048,
+  channels_per_kev: F64 = 51.2,
+  zero: F64 = 0.0,  // the place of zero energy
+  reference_counts: F64 = 1e8,
 }
 
-fn line(channel: Int, energy: F64) -> F64 {
-  width = 2.5
-  (-((F64(channel) - energy / 0.03) / width).powi(2) / 2.0).exp() / (width * tau.sqrt())
+// This is README.md's detector, of 2,048 channels over 40 keV.
+pub const standard: Detector = Detector { width: 0.156 }
+
+// A real detector's peaks widen from 0.11 keV for sulfur to 0.26 for tin.
+pub const silicon: Detector = Detector { width: 0.08, widening: 0.00245 }
+
+// At 30 eV a channel, lead's strongest line is only a third of a channel from arsenic's.
+pub const coarse: Detector = Detector {
+  width: 2.5 * 0.03 * deviations_per_width,
+  channels: 512,
+  channels_per_kev: 1.0 / 0.03,
+  zero: 0.5,
+  reference_counts: 1e9,
 }
 
-// Returns the mean count in each channel. `paint` has each element's total counts, and
-// `background` is about the height of the tube's hill.
-pub fn means(paint: List<(Element, F64)>, background: F64 = 0.0) -> List<F64> {
-  List.filled_by(channels, channel => {
-    x = F64(channel) / F64(channels)
-    background * 14.0 * x * (1.0 - x) * (-4.0 * x).exp()
-      + math.sum_of(paint, ((element, total)) => {
-        total * element.share * line(channel, element.first)
-          + total * (1.0 - element.share) * line(channel, element.second)
-      })
-  })
+// At a gain of 1, its peaks have a standard deviation of 3.4 channels.
+pub fn drifted(gain: F64) -> Detector {
+  Detector {
+    width: 3.4 / standard.channels_per_kev * deviations_per_width,
+    channels_per_kev: gain * standard.channels_per_kev,
+    reference_counts: 1e9,
+  }
 }
 
-pub fn references_for(elements: [Element]) -> References {
-  var references = References()
-  for element in elements {
-    references.add(Reference { name: element.name, spectrum: noiseless(means([(element, 1e9)])) })
+pub fn Detector.width_at(self, energy: F64) -> F64 { (@width.powi(2) + @widening * energy).sqrt() }
+
+// A place is in channels from the first one's lower edge.
+pub fn Detector.place_of(self, energy: F64) -> F64 { @zero + energy * @channels_per_kev }
+
+pub fn Detector.channel_of(self, energy: F64) -> Int {
+  @place_of(energy).to_int_clamped(0, @channels - 1)
+}
+
+// Returns the energy in the middle of each channel.
+pub fn Detector.energies(self) -> List<F64> {
+  List.filled_by(@channels, channel => (F64(channel) + 0.5 - @zero) / @channels_per_kev)
+}
+
+// Returns the mean count in each channel, for a sample that gives this many counts in all.
+pub fn Detector.means(self, sample: Sample, counts: F64) -> List<F64> {
+  @spread(sample.lines(), counts)
+}
+
+// Returns the means of one peak, on the standard detector's channels.
+pub fn lone_peak(counts: F64, energy: F64, width: F64) -> List<F64> {
+  standard.spread([Line { energy, share: 1.0, width }], counts)
+}
+
+fn Detector.spread(self, lines: [Line], counts: F64) -> List<F64> {
+  var heights = List.filled(@channels, 0.0)
+  for line in lines {
+    width = (line.width else @width_at(line.energy)) * @channels_per_kev
+    heights = add(heights, bell_curve(@channels, @place_of(line.energy), width, line.share / width))
   }
 
-  references
+  with_total(counts, heights)
+}
+
+// These have no noise and no background, and each has its sample's name. `cut` is how many low
+// channels are left out.
+pub fn Detector.references(self, samples: [Sample], cut: Size = 0) -> References {
+  spectra = samples.map(sample => noiseless(@means(sample, @reference_counts)[cut..]))
+  named(spectra, i => samples[i].name)
 }
 
 // The references are named E0, E1 and so on.
-pub fn references_of(spectra: [Spectrum]) -> References {
+pub fn references_of(spectra: [Spectrum]) -> References { named(spectra, i => "E{i}") }
+
+fn named(spectra: [Spectrum], name_for: fn(Int) -> Text) -> References {
   var references = References()
-  for i, spectrum in spectra { references.add(Reference { name: "E{i}", spectrum }) }
+  for i, spectrum in spectra { references.add(Reference { name: name_for(i), spectrum }) }
   references
 }

@@ -1,56 +1,50 @@
-// A simulated detector of 2,048 channels over 40 keV whose gain drifts, and a fresco's elements.
-import math { tau }
-import ../references { Reference, References }
-import ./counting { noiseless }
-import ./tube { hump }
+// The elements of simulated frescoes, and the mean counts of spots that are painted with them.
+import ../references { References }
+import ./curves { add }
+import ./detector { Detector, coarse, drifted }
+import ./sample { Sample }
+import ./tube { hill, hump }
 
-const channels = 2048
-const channels_per_kev = 51.2
+// Each element's total counts.
+pub type Paint = List<(Sample, F64)>
 
-pub type Pigment = sulfur | calcium | iron | cobalt | gold | mercury | arsenic | lead | zinc
+pub const plaster: List<Sample> = [:sulfur, :potassium, :calcium, :iron]
 
-pub const bright: List<(Pigment, F64)> = [(:calcium, 2e4), (:iron, 2e4), (:lead, 5e4)]
+// These lie far from plaster's light elements.
+pub const pigments: List<Sample> = [:copper, :lead, :strontium, :tin]
 
-// Each line's energy in keV, and its share of the counts.
-fn Pigment.lines(self) -> List<(F64, F64)> {
-  match self {
-    :sulfur => [(2.31, 1.0)]
-    :calcium => [(3.69, 0.88), (4.01, 0.12)]
-    :iron => [(6.40, 0.88), (7.06, 0.12)]
-    :cobalt => [(6.93, 0.88), (7.65, 0.12)]
-    :gold => [(9.71, 0.52), (11.44, 0.42), (13.38, 0.06)]
-    :mercury => [(9.99, 0.52), (11.82, 0.42), (13.83, 0.06)]
-    :arsenic => [(10.54, 0.87), (11.73, 0.13)]
-    :lead => [(9.18, 0.03), (10.55, 0.52), (12.61, 0.4), (14.76, 0.05)]
-    :zinc => [(8.64, 0.88), (9.57, 0.12)]
-  }
+// These are for the coarse detector.
+pub const metals: List<Sample> = [:iron, :copper, :mercury, :arsenic, :lead]
+
+// The tube's hill is about `background` counts high.
+pub fn coarse_spot(paint: Paint, background: F64 = 0.0) -> List<F64> {
+  paint_over(hill(background), coarse, paint)
 }
 
-// Returns the mean count in each channel. The tube's hump reaches `background` counts a channel.
-pub fn painted(paint: [(Pigment, F64)], gain: F64, background: F64 = 20.0) -> List<F64> {
+// These are for the detector that drifts. Zinc is left out, so that it can make a spot poor.
+pub const palette: List<Sample> = [
+  :sulfur,
+  :calcium,
+  :iron,
+  :cobalt,
+  :gold,
+  :mercury,
+  :arsenic,
+  :lead,
+]
+
+pub const bright_paint: Paint = [(:calcium, 2e4), (:iron, 2e4), (:lead, 5e4)]
+
+pub fn palette_references(cut: Size = 0) -> References { drifted(1.0).references(palette, cut) }
+
+// The tube's hump reaches `background` counts a channel.
+pub fn drifted_spot(paint: Paint, gain: F64, background: F64 = 20.0) -> List<F64> {
   under = hump(1.0)
   top = under.max() else panic("a spectrum has channels")
-  var means = under.map(height => background * height / top)
-  width = 3.4 * gain
-  for (pigment, counts) in paint {
-    for (energy, share) in pigment.lines() {
-      for channel in 0..channels {
-        miss = (F64(channel) + 0.5 - energy * channels_per_kev * gain) / width
-        means[channel] += counts * share * (-miss * miss / 2.0).exp() / (width * tau.sqrt())
-      }
-    }
-  }
-
-  means
+  paint_over(under.map(height => background * height / top), drifted(gain), paint)
 }
 
-// Clean references for all but zinc, in Pigment's order.
-pub fn palette(cut: Size = 0) -> References {
-  var references = References()
-  for pigment in Pigment.all.filter(pigment => pigment is not :zinc) {
-    means = painted([(pigment, 1e9)], gain: 1.0, background: 0.0)
-    references.add(Reference { name: pigment.name, spectrum: noiseless(means[cut..]) })
-  }
-
-  references
+fn paint_over(take means: List<F64>, detector: Detector, paint: Paint) -> List<F64> {
+  for (sample, counts) in paint { means = add(means, detector.means(sample, counts)) }
+  means
 }

@@ -1,11 +1,13 @@
 // Draws simulated detectors, elements and walls, for tests that need to know the right answer.
-import math
 import random { Rng }
 import ../basis { Basis }
-import ../references { Reference, References }
+import ../references { Reference }
+import ../spectrum { Spectrum }
 import ./counting { noiseless, noisy }
-import ./curves { add, bell_curve, deviations_per_width }
-import ./tube { Resolution, Sample, hump }
+import ./curves { add, bell_curve, deviations_per_width, with_total }
+import ./detector { Detector, references_of }
+import ./sample { Sample }
+import ./tube { hump }
 
 // Each shape is one element's spectrum, and adds up to one count.
 pub data Lab { channels: Size, shapes: List<List<F64>>, basis: Basis }
@@ -17,8 +19,8 @@ pub fn draw_scale(edit rng: Rng, low: F64, high: F64) -> F64 { low * (high / low
 pub fn draw_lab(edit rng: Rng, channels: Size) -> Lab {
   loop {
     deviation = draw_scale(edit rng, 0.3, 0.5 + F64(channels) / 100.0)
-    var shapes = List<List<F64>>(), centers = List<F64>(), references = References()
-    for element in 0..rng.between(1, min(channels / 8, 10)) {
+    var shapes = List<List<F64>>(), centers = List<F64>(), spectra = List<Spectrum>()
+    for _ in 0..rng.between(1, min(channels / 8, 10)) {
       var shape = List.filled(channels, 0.0)
       for _ in 0..rng.between(1, 3) {
         center = if rng.chance(0.3) and rng.choice(centers) is some(other) {
@@ -36,15 +38,11 @@ pub fn draw_lab(edit rng: Rng, channels: Size) -> Lab {
       faintest = List.filled_by(channels, channel => channel).sorted_by(channel => shape[channel])
       for channel in faintest[..channels / 5] { shape[channel] = 0.0 }
 
-      total = math.sum(shape)
-      shapes.push(shape.map(value => value / total))
-      references.add(Reference {
-        name: "E{element}",
-        spectrum: noiseless(shape.map(value => 1e9 * value)),
-      })
+      shapes.push(with_total(1.0, shape))
+      spectra.push(noiseless(shape.map(value => 1e9 * value)))
     }
 
-    basis = Basis(references) catch :indistinct_references(_) { continue }
+    basis = Basis(references_of(spectra)) catch :indistinct_references(_) { continue }
     return Lab { channels, shapes, basis }
   }
 }
@@ -81,25 +79,20 @@ pub fn Lab.means(self, blend: [F64], take background: List<F64>) -> List<F64> {
 }
 
 // Half of these detectors have peaks of one width, and the others' widen with energy.
-pub fn draw_resolution(edit rng: Rng) -> Resolution {
-  if rng.chance(0.5) {
-    return Resolution { at_zero: draw_scale(edit rng, 0.11, 0.35) }
-  }
+pub fn draw_detector(edit rng: Rng) -> Detector {
+  if rng.chance(0.5) { return Detector { width: draw_scale(edit rng, 0.11, 0.35) } }
 
-  Resolution {
-    at_zero: draw_scale(edit rng, 0.05, 0.14),
-    slope: draw_scale(edit rng, 0.001, 0.003),
-  }
+  Detector { width: draw_scale(edit rng, 0.05, 0.14), widening: draw_scale(edit rng, 0.001, 0.003) }
 }
 
 // Half of these are clean, and the others were measured on a tube's background.
-pub fn draw_reference(edit rng: Rng, resolution: Resolution, sample: Sample) -> Reference {
+pub fn draw_reference(edit rng: Rng, detector: Detector, sample: Sample) -> Reference {
   counts = draw_scale(edit rng, 2e5, 1e8)
-  peaks = resolution.peaks(sample, counts)
+  signature = detector.means(sample, counts)
   spectrum = if rng.chance(0.5) {
-    noiseless(peaks)
+    noiseless(signature)
   } else {
-    noisy(edit rng, add(peaks, hump(counts)))
+    noisy(edit rng, add(signature, hump(counts)))
   }
 
   Reference { name: sample.name, spectrum }
