@@ -2,7 +2,7 @@
 import math
 import random
 import ./grid { Grid }
-import ./report { Report }
+import ./report { Report, sent }
 import ./scan { Scan, Spot }
 import ./simulated/counting { noisy }
 import ./simulated/fresco { Paint, bright_paint, drifted_spot, palette_references }
@@ -91,10 +91,4 @@ test "a poor or refused spot leaves the others as if it had been skipped" (seed:
 fn draw_spot(edit rng: random.Rng, number: Int, paint: Paint) -> Spot {
   means = drifted_spot(paint, gain: 0.98 + 0.04 * rng.float())
   Spot { number, dwell: 1.0, spectrum: noisy(edit rng, means) }
-}
-
-fn sent(edit scan: Scan) -> Text {
-  var text = ""
-  scan.send_rows(line => text.add(line))
-  text
 }

@@ -8,21 +8,34 @@ import ./scan { Scan, Spot }
 import ./simulated/counting { noisy }
 import ./spectrum { Spectrum }
 
-// The words of a scan's one row, under each element's name, and under `gain` and `fit`.
-pub type Report { words: Map<Text, List<Text>> }
+// Returns the lines of the rows that the probe has passed since the last call.
+pub fn sent(edit scan: Scan) -> Text {
+  var text = ""
+  scan.send_rows(line => text.add(line))
+  text
+}
 
-pub fn Report.new(references: References, drift: Drift, spectra: [Spectrum]) -> Report {
-  var scan = Scan(references, Grid { columns: spectra.size, rows: 1, start: :left }, drift)
-  for number, spectrum in spectra { scan.record(Spot { number, dwell: 1.0, spectrum }) }
+// The words of each line in a scan's one row, under its element's name, or under `gain` or `fit`.
+pub type Report { columns: Size, lines: Map<Text, List<Text>> }
 
-  var report = Report { words: Map() }
-  scan.send_rows(line => {
+pub fn Report.of_spots(references: References, drift: Drift, spots: [Spot]) -> Report {
+  var scan = Scan(references, Grid { columns: spots.size, rows: 1, start: :left }, drift)
+  for spot in spots { scan.record(spot) }
+
+  var lines = Map<Text, List<Text>>()
+  for line in sent(edit scan).lines() {
     words: List<Text> = line.words().map(word => "{word}")
     name = if words[0] == "row" { words[2] } else { words[0] }
-    report.words[name] = copy words.last_items(spectra.size)
-  })
+    lines[name] = words
+  }
 
-  report
+  Report { columns: spots.size, lines }
+}
+
+// Scans spots that last a second each.
+pub fn Report.new(references: References, drift: Drift, spectra: [Spectrum]) -> Report {
+  spots = List.filled_by(spectra.size, i => Spot { number: i, dwell: 1.0, spectrum: spectra[i] })
+  Report.of_spots(references, drift, spots)
 }
 
 // Scans one-second spots that differ only by counting noise.
@@ -30,7 +43,15 @@ pub fn Report.of_noisy(edit rng: Rng, references: References, means: [F64], spot
   Report(references, Drift {}, List.filled_by(spots, _ => noisy(edit rng, means)))
 }
 
-pub fn Report.line(self, name: Str) -> [Text] { @words.get(name) else panic("no line for {name}") }
+// Returns a word for each cell.
+pub fn Report.line(self, name: Str) -> [Text] {
+  (@lines.get(name) else panic("no line for {name}")).last_items(@columns)
+}
+
+// Returns all the other lines, whole and in order.
+pub fn Report.lines_except(self, name: Str) -> List<Text> {
+  @lines.filter_map((other, words) => if other == name { none } else { words.join(" ") })
+}
 
 pub fn Report.numbers(self, name: Str) -> List<F64> {
   @line(name).filter_map(word => word.to_float())

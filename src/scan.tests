@@ -1,7 +1,7 @@
 import math
 import random
 import ./references { Reference }
-import ./report { Report }
+import ./report { Report, sent }
 import ./simulated/counting { noiseless, noisy }
 import ./simulated/curves { add }
 import ./simulated/detector { coarse, lone_peak, standard }
@@ -16,25 +16,19 @@ fn spot(number: Int, dwell: Dwell, paint: Paint) -> Spot {
   Spot { number, dwell, spectrum: noiseless(coarse_spot(paint, background: 100.0)) }
 }
 
-fn Scan.sent(edit self) -> Text {
-  var text = ""
-  @send_rows(line => text.add(line))
-  text
-}
-
 test "spectra become rows in wall order, with blanks and marks" {
   var scan = new_scan()
   scan.record(spot(0, 1000.0, [(:iron, 2e6)]))
   scan.record(spot(1, 1000.0, [(:iron, 2e6), (:lead, 3e6)]))
-  expect scan.sent() == ""
+  expect sent(edit scan) == ""
 
   scan.record(spot(2, 1000.0, []))
-  expect scan.sent() == "row 0 iron 2000 2000 nd\nrow 0 lead nd 3000 nd\nfit 0 good good good\n"
+  expect sent(edit scan) == "row 0 iron 2000 2000 nd\nrow 0 lead nd 3000 nd\nfit 0 good good good\n"
 
   scan.record(spot(3, 500.0, [(:lead, 3e6)]))
   scan.record(spot(4, 1000.0, [(:iron, 4e6), (:copper, 1e5)]))
   scan.finish()
-  expect scan.sent().lines() == [
+  expect sent(edit scan).lines() == [
     "row 1 iron - 4000 nd",
     "row 1 lead - nd 6000",
     "fit 1 - poor good",
@@ -50,7 +44,7 @@ test "a spot with the wrong channels stays blank, and skips nothing" {
   expect scan.record(short) fails :wrong_channels(512)
   scan.record(spot(0, 1.0, []))
   scan.finish()
-  expect scan.sent().starts_with("row 0 iron nd - -\n")
+  expect sent(edit scan).starts_with("row 0 iron nd - -\n")
 }
 
 // Spots of plaster that last each of `dwells` in turn. `iron` is in counts a second.
@@ -63,29 +57,22 @@ fn plaster_spots(count: Size, iron: F64, dwells: [F64], gain: F64) -> List<Spot>
   })
 }
 
-// A row's strengths of iron, where it's detected, and all of the row's other lines.
-data IronRow { strengths: List<F64>, others: List<Text> }
-
-fn IronRow.new(spots: [Spot], drift: Drift, tare: Tare) -> IronRow {
+fn scan_with_iron_tare(spots: [Spot], drift: Drift, tare: Tare) -> Report {
   var references = palette_references()
   references.set_tare("iron", tare)
-  var scan = Scan(references, Grid { columns: spots.size, rows: 1, start: :left }, drift)
-  for next in spots { scan.record(next) }
-
-  var others: List<Text> = scan.sent().lines().map(line => "{line}")
-  at = others.find_where(line => line.starts_with("row 0 iron ")) else panic("iron has a line")
-  iron = others.remove(at)
-  IronRow { strengths: iron.words().list()[3..].filter_map(word => word.to_float()), others }
+  Report.of_spots(references, drift, spots)
 }
 
 test "a tare takes the scanner's iron off the map, and changes no other line" {
   set_time_limit(120s)
   (percent, gain) = each((0.0, 1.0), (2.0, 1.01))
   spots = plaster_spots(200, iron: 2300.0, dwells: [0.5, 2.0], gain: gain)
-  tared = IronRow(spots, Drift { percent }, tare: 300.0)
-  expect tared.strengths.size == 200
-  expect (math.sum(tared.strengths) / 200.0 - 2000.0).abs() < 20.0
-  expect tared.others == IronRow(spots, Drift { percent }, tare: 0.0).others
+  tared = scan_with_iron_tare(spots, Drift { percent }, tare: 300.0)
+  expect tared.numbers("iron").size == 200
+  expect (tared.mean("iron") - 2000.0).abs() < 20.0
+
+  plain = scan_with_iron_tare(spots, Drift { percent }, tare: 0.0)
+  expect tared.lines_except("iron") == plain.lines_except("iron")
 }
 
 // At one in 700, 400 chances would give five false detections about once in 3,000 tries.
@@ -94,13 +81,13 @@ test "the noise in the scanner's own iron rarely passes for the wall's" {
   (percent, gain) = each((0.0, 1.0), (2.0, 1.01))
   tare = each(300.0, 30_000.0)
   spots = plaster_spots(400, iron: tare, dwells: [0.05, 0.5, 2.0, 30.0], gain: gain)
-  expect IronRow(spots, Drift { percent }, tare).strengths.size < 5
+  expect scan_with_iron_tare(spots, Drift { percent }, tare).numbers("iron").size < 5
 }
 
 // The wall's 300 counts are about seven standard errors.
 test "iron that's fainter than the scanner's own is still detected" {
   spots = plaster_spots(50, iron: 450.0, dwells: [2.0], gain: 1.0)
-  expect IronRow(spots, Drift {}, tare: 300.0).strengths.size == 50
+  expect scan_with_iron_tare(spots, Drift {}, tare: 300.0).numbers("iron").size == 50
 }
 
 // README.md's way to take a line out of a reference: join the five channels on either side of it.
