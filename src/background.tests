@@ -2,7 +2,7 @@ import random
 import ./basis { Basis }
 import ./fit { Fit }
 import ./references { Reference, References }
-import ./report { Report }
+import ./rules/report { Report }
 import ./simulated/counting { noiseless }
 import ./simulated/curves { add, bell_curve }
 import ./simulated/detector { Detector, lone_peak, silicon, standard }

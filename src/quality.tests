@@ -3,7 +3,7 @@ import random
 import ./basis { Basis }
 import ./fit { Fit }
 import ./references { Reference, References }
-import ./report { Report }
+import ./rules/report { Report }
 import ./simulated/counting { noiseless, noisy }
 import ./simulated/curves { add, bell_curve }
 import ./simulated/detector { coarse, lone_peak, silicon, standard }

@@ -1,7 +1,7 @@
 import math
 import random
 import ./drift { Drift }
-import ./report { Report }
+import ./rules/report { Report }
 import ./simulated/counting { noiseless, noisy }
 import ./simulated/curves { add, bell_curve, with_total }
 import ./simulated/detector { Detector, lone_peak, references_of, standard }

@@ -1,12 +1,12 @@
 // Runs a scan and reads the lines that it sends, for the tests of other modules.
 import math
 import random { Rng }
-import ./drift { Drift }
-import ./grid { Grid }
-import ./references { References }
-import ./scan { Scan, Spot }
-import ./simulated/counting { noisy }
-import ./spectrum { Spectrum }
+import ../drift { Drift }
+import ../grid { Grid }
+import ../references { References }
+import ../scan { Scan, Spot }
+import ../simulated/counting { noisy }
+import ../spectrum { Spectrum }
 
 // Returns the lines of the rows that the probe has passed since the last call.
 pub fn sent(edit scan: Scan) -> Text {

@@ -1,14 +1,15 @@
-// Whole scans on a drifting detector, judged by the lines that they send.
+// Rules 9 to 11 of NOTES.md: a scan follows the detector's drift, and gains no pigment by that.
 import math
 import random
-import ./grid { Grid }
+import ../drift { Drift }
+import ../grid { Grid }
+import ../scan { Scan, Spot }
+import ../simulated/counting { noisy }
+import ../simulated/fresco { Paint, bright_paint, drifted_spot, palette_references }
+import ../simulated/labs { draw_scale }
+import ../simulated/sample { Sample }
+import ../spectrum { Spectrum }
 import ./report { Report, sent }
-import ./scan { Scan, Spot }
-import ./simulated/counting { noisy }
-import ./simulated/fresco { Paint, bright_paint, drifted_spot, palette_references }
-import ./simulated/labs { draw_scale }
-import ./simulated/sample { Sample }
-import ./spectrum { Spectrum }
 
 const widest = Drift { percent: 2.0 }
 
