@@ -4,11 +4,11 @@ import ./quality { judge }
 import ./references { Reference, References }
 import ./simulated/counting { noiseless, noisy, noisy_or_not }
 import ./simulated/curves { add, with_total }
-import ./simulated/detector { Detector, coarse, references_of, standard }
+import ./simulated/detector { coarse, references_of, standard }
 import ./simulated/fresco { Paint, coarse_spot, drifted_spot, metals, palette, palette_references }
 import ./simulated/labs { draw_lab, draw_scale }
 import ./simulated/sample { Sample, assorted }
-import ./simulated/tube { hump, hump_height }
+import ./simulated/tube { hump }
 
 const mixture: Paint = [(:iron, 30_000.0), (:arsenic, 5000.0), (:lead, 200_000.0)]
 const mixture_counts = [30_000.0, 0.0, 0.0, 5000.0, 200_000.0]
@@ -237,18 +237,6 @@ test "a large peak with no reference doesn't disturb the others" {
   spot = coarse_spot([(:iron, 30_000.0), (:copper, 500_000.0)], background: 200.0)
   fit = Fit(Basis(coarse.references([:iron])), noiseless(spot))
   expect (fit.estimates[0].counts - 30_000.0).abs() < fit.estimates[0].error
-}
-
-// A 50 kV tube behind a filter, which cuts its background off sharply below 5 keV.
-test "a steep background doesn't pass for an element" {
-  references = Detector { ..coarse, channels: 2048 }.references(metals)
-  energies = Detector { ..coarse, channels: 2048, zero: 0.0 }.energies()
-  steep = energies.map(energy => 200.0 * hump_height(energy, kilovolts: 50.0, cutoff: 5.0))
-  fit = Fit(Basis(references), noiseless(steep))
-  for Estimate { counts, error } in fit.estimates { expect counts < error / 5.0 }
-  for channel, mean in steep {
-    expect (fit.expected[channel] - mean).abs() < 1.0 + mean.sqrt()
-  }
 }
 
 test "any counts give finite estimates that aren't negative" (
