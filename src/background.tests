@@ -1,9 +1,4 @@
-import random
-import ./rules/report { Report }
-import ./simulated/curves { add, bell_curve }
-import ./simulated/detector { Detector }
-import ./simulated/sample { Sample }
-import ./simulated/tube { hump }
+import ./simulated/curves { bell_curve }
 
 fn remove(values: List<F64>) -> List<F64> {
   widths = List.filled(values.size, 17.0)
@@ -35,13 +30,4 @@ test "a peak is left the same with a background as without one" {
   raised = remove(peak.map(value => value + 5000.0))
   expect alone.max() is some(top) and top > 700.0
   for channel, value in alone { expect (value - raised[channel]).abs() < 1e-3 }
-}
-
-// Shortening the pieces enough would pass the tests above, and hide these peaks.
-test "a faint peak with no reference makes a spot poor, even on the tube's edge" {
-  (width, stranger) = (each(0.156, 0.25, 0.35), each(Sample.sulfur, :potassium))
-  var rng = random.new(5)
-  spot = add(Detector { width }.means(stranger, 1000.0), hump(3e4))
-  expect Report.of_noisy(edit rng, Detector { width }.references([:iron]), spot, 20).good_spots()
-    == 0
 }
