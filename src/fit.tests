@@ -2,15 +2,16 @@ import math
 import random
 import ./quality { judge }
 import ./references { Reference, References }
-import ./simulated/counting { noiseless, noisy, noisy_or_not }
+import ./simulated/counting { noiseless, noisy }
 import ./simulated/curves { add, with_total }
-import ./simulated/detector { coarse, references_of, standard }
-import ./simulated/fresco { Paint, coarse_spot, drifted_spot, metals, palette, palette_references }
+import ./simulated/detector { coarse, references_of }
+import ./simulated/fresco {
+  coarse_spot, drifted_spot, metals, mixture, palette, palette_references,
+}
 import ./simulated/labs { draw_lab, draw_scale }
-import ./simulated/sample { Sample, assorted }
-import ./simulated/tube { hump }
+import ./simulated/sample { Sample }
 
-const mixture: Paint = [(:iron, 30_000.0), (:arsenic, 5000.0), (:lead, 200_000.0)]
+// How much of each of the metals is in the mixture.
 const mixture_counts = [30_000.0, 0.0, 0.0, 5000.0, 200_000.0]
 
 fn full_basis() -> Basis { Basis(coarse.references(metals)) }
@@ -49,86 +50,6 @@ test "a reference's brightness doesn't matter" {
   references = each(dim, coarse.references([:lead]))
   fit = Fit(Basis(references), noiseless(coarse_spot([(:lead, 50_000.0)], background: 100.0)))
   expect (fit.estimates[0].counts - 50_000.0).abs() < 10.0
-}
-
-test "references that are half a tube's background give the true counts" {
-  set_time_limit(120s)
-  paint = [(Sample.calcium, 20_000.0), (:iron, 8000.0), (:lead, 5000.0)]
-  var rng = random.new(7), spot = hump(each(0.0, 30_000.0))
-  for (sample, counts) in paint { spot = add(spot, standard.means(sample, counts)) }
-  measured =
-    paint.map(((sample, _)) => noisy(edit rng, add(standard.means(sample, 5e5), hump(5e5))))
-  basis = Basis(references_of(measured))
-  fits = List.filled_by(200, _ => Fit(basis, noisy(edit rng, spot)))
-  for i, (_, counts) in paint {
-    mean = math.sum_of(fits, fit => fit.estimates[i].counts) / 200.0
-    expect (mean / counts - 1.0).abs() < 0.02
-  }
-}
-
-// Fits a spot that has a million counts of an element, and returns the share of them that's found.
-fn share_found(reference: Spectrum, shape: [F64]) -> F64 {
-  fit = Fit(Basis(references_of([reference])), noiseless(shape.map(share => 1e6 * share + 100.0)))
-  fit.estimates[0].counts / 1e6
-}
-
-// The spot's mark allows for a share of all that isn't in `fit.background`, so that's checked too.
-test "on drawn tubes, measured references split a spot into its true pigment and background" {
-  set_time_limit(120s)
-  sample = each(assorted)
-  var rng = random.new(Int(sample))
-  for _ in 0..40 {
-    (kilovolts, cutoff) = (draw_scale(edit rng, 22.0, 50.0), draw_scale(edit rng, 2.0, 8.0))
-    counts = draw_scale(edit rng, 2e5, 1e9)
-    under = hump(counts * draw_scale(edit rng, 0.01, 1.0), kilovolts, cutoff)
-    basis =
-      Basis(references_of([noisy_or_not(edit rng, add(standard.means(sample, counts), under))]))
-    spot = noiseless(standard.means(sample, 2e4).map(mean => mean + 50.0))
-    fit = Fit(basis, spot)
-    expect (fit.estimates[0].counts - 2e4).abs() < 1000.0
-    expect (math.sum(fit.background) - 50.0 * F64(spot.size)).abs() < 1000.0
-    expect judge(spot, fit.expected, fit.background) == :good
-  }
-}
-
-// A strength can be low, since a peak that runs off the spectrum's end looks like background. So do
-// the tails that meet between wide peaks.
-test "no drawn background under a drawn reference passes for more pigment" {
-  set_time_limit(120s)
-  (fewest, most, draws) = each((128, 511, 600), (512, 8192, 100))
-  var rng = random.new(fewest)
-  for _ in 0..draws {
-    lab = draw_lab(edit rng, rng.between(fewest, most))
-    (shape, counts) = (lab.shapes[0], draw_scale(edit rng, 1e6, 1e8))
-    under =
-      with_total(counts * draw_scale(edit rng, 0.01, 10.0), lab.draw_background(edit rng, 1.0))
-    reference = noisy_or_not(edit rng, add(with_total(counts, shape), under))
-    found = share_found(reference, shape) catch :indistinct_references(_) { 0.0 }
-    expect found < 1.02
-
-    edge = lab.channels / 32
-    if math.sum(shape[edge..lab.channels - edge]) > 0.999 { expect found > 0.95 }
-  }
-}
-
-test "a flat background changes nothing, however faint the reference's peaks are" (
-  level: u32,
-  seed: u64,
-) {
-  var rng = random.new(seed)
-  clean = noiseless(coarse_spot([(:lead, draw_scale(edit rng, 20.0, 1e9))]))
-  top = clean.max() else panic("a spectrum has channels")
-  raised = clean.map(count => count + min(level, u32.max_value() - top))
-  spot = noisy(edit rng, coarse_spot(mixture, background: 100.0))
-  expect Fit(Basis(references_of([raised])), spot) == Fit(Basis(references_of([clean])), spot)
-}
-
-test "a clean reference keeps its counts, even if its peaks are crowded, wide or faint" {
-  var rng = random.new(8)
-  signature = standard.means(each(assorted), each(300.0, 1e4, 1e9))
-  reference = each(noiseless(signature), noisy(edit rng, signature))
-  fit = Fit(Basis(references_of([reference])), reference)
-  expect (fit.estimates[0].counts / math.sum_of(reference, count => F64(count)) - 1.0).abs() < 1e-6
 }
 
 test "estimates scatter around the truth by their standard errors" {
@@ -289,25 +210,6 @@ test "no mix of empty and full channels makes an error of less than three counts
 
   basis = Basis(references_of(spectra[1..])) catch :indistinct_references(_) { return }
   for estimate in Fit(basis, spectra[0]).estimates { expect estimate.error >= 3.0 }
-}
-
-// Noise looks like a peak now and then.
-test "drawn references that are all background are refused, with noise or without" {
-  set_time_limit(120s)
-  var rng = random.new(9), accepted = 0
-  for _ in 0..400 {
-    heights = if rng.chance(0.5) {
-      hump(1.0, draw_scale(edit rng, 22.0, 50.0), draw_scale(edit rng, 2.0, 8.0))
-    } else {
-      draw_lab(edit rng, rng.between(128, 1024)).draw_background(edit rng, 1.0)
-    }
-
-    reference = noisy_or_not(edit rng, with_total(draw_scale(edit rng, 5e3, 1e9), heights))
-    _ = Basis(references_of([reference])) catch :indistinct_references(_) { continue }
-    accepted += 1
-  }
-
-  expect accepted <= 4
 }
 
 test "at its true gain, a very bright spot has its true counts and no others" {

@@ -1,11 +1,10 @@
+// Tests of `isolate` by itself. rules/reference_background.tests checks what it does to a map.
 import math
 import random
-import ./drift { Drift }
-import ./rules/report { Report }
 import ./simulated/counting { noiseless, noisy }
-import ./simulated/curves { add, bell_curve, with_total }
-import ./simulated/detector { Detector, lone_peak, references_of, standard }
-import ./simulated/labs { draw_scale }
+import ./simulated/curves { add, bell_curve }
+import ./simulated/detector { Detector, lone_peak, standard }
+import ./simulated/labs { draw_scale, draw_short_hump }
 import ./simulated/sample { Sample, assorted }
 import ./simulated/tube { hump }
 
@@ -58,54 +57,12 @@ test "any counts give a finite signature" (counts: [u32; 40]) {
   expect isolate(copy counts[..]).all(count => count.is_finite())
 }
 
-fn expect_strength(reference: Spectrum, spot: [F64], truth: F64, tolerance: F64) {
-  report = Report(references_of([reference]), Drift {}, [noiseless(spot)])
-  expect (report.mean("E0") / truth - 1.0).abs() < tolerance
-  expect report.good_spots() == 1
-}
-
-test "at a low voltage too, a reference's background adds nothing to a strength" {
-  (under, kilovolts, cutoff) =
-    each((2e5, 10.0, 1.0), (2e5, 12.0, 3.0), (2e5, 16.0, 3.0), (2e4, 17.0, 1.0), (2e5, 20.0, 3.0))
-  reference = noiseless(add(standard.means(:iron, 2e5), hump(under, kilovolts, cutoff)))
-  spot = add(standard.means(:iron, 1e4), hump(3000.0, kilovolts, cutoff))
-  expect_strength(reference, spot, 1e4, tolerance: 0.05)
-}
-
-test "clean references keep their strengths" {
-  signature = each(
-    standard.means(:iron, 1e6),
-    standard.means(:barium, 1e6),
-    Detector { width: 0.25 }.means(:barium, 1e6),
-    lone_peak(1e6, 19.0, 1.0),
-  )
-  expect_strength(noiseless(signature.map(mean => 100.0 * mean)), signature, 1e6, tolerance: 0.001)
-}
-
-fn draw_hump(edit rng: random.Rng, counts: F64) -> List<F64> {
-  hump(counts, kilovolts: draw_scale(edit rng, 10.0, 25.0), cutoff: draw_scale(edit rng, 1.0, 5.0))
-}
-
-test "no drawn tube of 10 kV or more adds its background to a strength" {
-  set_time_limit(120s)
-  sample = each(Sample.sulfur, :potassium, :calcium, :iron, :lead)
-  var rng = random.new(Int(sample))
-  for _ in 0..40 {
-    width = draw_scale(edit rng, 0.12, 0.35)
-    under = draw_scale(edit rng, 2000.0, 2e5)
-    means = add(Detector { width }.means(sample, 2e5), draw_hump(edit rng, under))
-    spot = Detector { width }.means(sample, 1e4).map(mean => mean + 5.0)
-    expect_strength(noiseless(means), spot, 1e4, tolerance: 0.05)
-    expect_strength(noisy(edit rng, means), spot, 1e4, tolerance: 0.05)
-  }
-}
-
 test "a drawn hump is no part of a signature, even if it's taller than the peaks or has none" {
   set_time_limit(120s)
   var rng = random.new(1)
   for _ in 0..100 {
     iron = if rng.chance(0.2) { 0.0 } else { draw_scale(edit rng, 2e5, 2e6) }
-    means = add(standard.means(:iron, iron), draw_hump(edit rng, 1e7))
+    means = add(standard.means(:iron, iron), draw_short_hump(edit rng, 1e7))
 
     // Iron's second line, with 12% of its counts, can sink into so bright a background.
     expect 0.85 * iron <= math.sum(isolate(noisy(edit rng, means))) <= 1.05 * iron
@@ -122,62 +79,6 @@ test "drawn clean peaks are never taken for a hump, however wide they are or whe
     reference = noisy(edit rng, means[rng.between(0, 100)..rng.between(1200, 2048)])
     expect math.sum(isolate(reference)) == math.sum_of(reference, count => F64(count))
   }
-}
-
-// Returns a reference that has as many counts of background as its peaks have.
-fn measured(edit rng: random.Rng, signature: [F64], tube: [F64]) -> Spectrum {
-  noisy(edit rng, add(signature, with_total(math.sum(signature), tube)))
-}
-
-test "measured references leave bright spots of iron good, and free of cobalt" {
-  set_time_limit(120s)
-  spot = add(standard.means(:iron, 5e5), hump(1e4))
-  var rng = random.new(2)
-  reports = List.filled_by(20, _ => {
-    spectra = [Sample.iron, :cobalt].map(
-      sample => measured(edit rng, standard.means(sample, 5e6), hump(1.0))
-    )
-    Report.of_noisy(edit rng, references_of(spectra), spot, 10)
-  })
-
-  expect reports.sum(report => report.good_spots()) >= 190
-  expect reports.sum(report => report.numbers("E1").size) <= 10
-  expect (math.sum_of(reports, report => report.mean("E0")) / 20.0 - 5e5).abs() < 5000.0
-}
-
-// README.md asks for ten times a spot's counts. The neighbor is absent.
-test "drawn references with ten times a spot's counts explain it, and add no neighbor" {
-  set_time_limit(120s)
-  (sample, neighbor) = each(
-    (Sample.iron, Sample.cobalt),
-    (:cobalt, :iron),
-    (:calcium, :potassium),
-    (:sulfur, :potassium),
-    (:lead, :cobalt),
-  )
-  var rng = random.new(Int(sample)), good = 0, false_detections = 0
-  for _ in 0..40 {
-    (width, counts) = (draw_scale(edit rng, 0.12, 0.25), draw_scale(edit rng, 1e4, 5e5))
-    tube = hump(1.0, draw_scale(edit rng, 15.0, 50.0), cutoff: draw_scale(edit rng, 3.0, 5.0))
-    detector = Detector { width }
-    spectra =
-      [sample, neighbor].map(own => measured(edit rng, detector.means(own, 10.0 * counts), tube))
-    under = with_total(counts * draw_scale(edit rng, 0.02, 0.5), tube)
-    spot = add(detector.means(sample, counts), under)
-    report = Report.of_noisy(edit rng, references_of(spectra), spot, 5)
-    expect (report.mean("E0") / counts - 1.0).abs() < 0.03
-    good += report.good_spots()
-    false_detections += report.numbers("E1").size
-  }
-
-  expect good >= 190
-  expect false_detections <= 10
-}
-
-test "a second line that only makes a shoulder isn't drawn out into a long tail" {
-  var rng = random.new(each(0..20))
-  reference = measured(edit rng, Detector { width: 0.25 }.means(:calcium, 5e4), hump(1.0))
-  expect_strength(reference, Detector { width: 0.25 }.means(:calcium, 5e3), 5e3, tolerance: 0.05)
 }
 
 test "a detector's shelf isn't taken for a hump, nor a hump that's cut short for a shelf" {

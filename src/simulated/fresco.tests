@@ -16,6 +16,9 @@ pub const pigments: List<Sample> = [:copper, :lead, :strontium, :tin]
 // These are for the coarse detector.
 pub const metals: List<Sample> = [:iron, :copper, :mercury, :arsenic, :lead]
 
+// Its arsenic lies under forty times as much lead.
+pub const mixture: Paint = [(:iron, 30_000.0), (:arsenic, 5000.0), (:lead, 200_000.0)]
+
 // The tube's hill is about `background` counts high.
 pub fn coarse_spot(paint: Paint, background: F64 = 0.0) -> List<F64> {
   paint_over(hill(background), coarse, paint)

@@ -97,3 +97,8 @@ pub fn draw_reference(edit rng: Rng, detector: Detector, sample: Sample) -> Refe
 
   Reference { name: sample.name, spectrum }
 }
+
+// The tube's voltage is low, so much of the spectrum is empty.
+pub fn draw_short_hump(edit rng: random.Rng, counts: F64) -> List<F64> {
+  hump(counts, kilovolts: draw_scale(edit rng, 10.0, 25.0), cutoff: draw_scale(edit rng, 1.0, 5.0))
+}
