@@ -38,8 +38,6 @@
 ### Connections
 - A line ends in LF or CR LF. A last line with neither is dropped without a reply, even if it's `end`.
 - Nothing is saved.
-- A client may be silent for two hours between lines, but must finish a line within a minute, and
-  mustn't leave its replies unread for that long. A line may have 90,368 bytes.
 - Any word is well formed as a `tare`'s name. One that no reference could have, because it's too long
   or isn't printable UTF-8, is just unknown.
 
@@ -51,8 +49,9 @@
   empty, and no group of peaks may span more than a third of them plus 16. The faintest 64ths of the
   spectrum count as empty, up to 0.1% of its counts.
 - A tube's hump is an unbroken level that holds over 0.5% of the counts, and is as long as README.md's
-  limits ask. One that runs from the first channel and ends within about three widths of a peak is a
-  detector's shelf, and no hump.
+  limits ask. In place of ten widths of the tallest peak, 1.25 will do if that is wider than both a
+  twentieth of the channels and half of those below it. A level that runs from the first channel and
+  ends within about three widths of a peak is a detector's shelf, and no hump.
 - In a reference that isn't clean, all that's outside the peaks, or under a curve that joins the
   channels beside them, is background. A peak may span a fifth of the channels plus 8, but no more
   than the shortest hump that could start where it does. It must rise above the channels beside it by
