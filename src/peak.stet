@@ -54,8 +54,10 @@ pub fn Peak.between(counts: [F64], start: Int, end: Int, noise: F64) -> Peak? {
 
   candidate = Candidate(counts, start, end)
   height = candidate.mean - candidate.level
+  if height <= rounding_counts { return none }
+
   spare = height / margin(counts.size, candidate.width) - candidate.height_deviation(noise)
-  if height <= rounding_counts or spare <= 0.0 { return none }
+  if spare <= 0.0 { return none }
 
   // The tilts take longer to find, so they're left until most runs have been turned down.
   tilts = candidate.tilts()
@@ -87,7 +89,7 @@ type Candidate {
   level: F64,             // of that baseline, under the run's middle
 }
 
-fn Candidate.new(counts: [F64], start: Int, end: Int) -> Candidate {
+inline fn Candidate.new(counts: [F64], start: Int, end: Int) -> Candidate {
   width = end - start
   room = room_beside(counts.size, start, end)
   reach = max(width.ceil_div(2), min_flank)
